@@ -1,0 +1,6 @@
+// Who sells trips to the lodge.
+import unicode
+
+pub type AgentName = Text
+  where not unicode.trim(it).is_empty() and it.char_count() <= 60,
+    "Enter the agent's name, in up to 60 characters."

@@ -1,0 +1,48 @@
+// The managers' list of the agents who sell trips to the lodge.
+import calls { Edit }
+import unicode
+import server/backend { Staff, Tx }
+import ../share/sellers { AgentName }
+import ./access
+import ./state { Agent, State }
+
+pub data ListedAgent { key id: Text, name: AgentName, is_offered: Bool }
+
+export query list(_: Staff, db: State) -> List<ListedAgent> {
+  db.agents.all_by(it => it.name).map(row => {
+    agent = row.value()
+    ListedAgent { id: row.key(), name: agent.name, is_offered: agent.is_offered }
+  })
+}
+
+export mutation add(_: Staff, edit db: State, edit tx: Tx, name: AgentName) -> Text {
+  id = tx.new_id()
+  db.agents.insert(id, Agent { name: free_name(db, id, name) })
+  id
+}
+
+export mutation rename(
+  manager: Staff,
+  edit db: State,
+  id: Text,
+  name: Edit<AgentName>,
+) -> AgentName {
+  var agent = access.agent(db, manager, id)
+  agent.name = free_name(db, id, name.over(agent.name))
+  db.agents.put(id, agent)
+  agent.name
+}
+
+export mutation set_offered(manager: Staff, edit db: State, id: Text, is_offered: Bool) {
+  db.agents.put(id, Agent { ..access.agent(db, manager, id), is_offered })
+}
+
+// Two agents with one name would split that agent's guests, and could hide a pattern.
+fn free_name(db: State, id: Str, typed: AgentName) -> AgentName {
+  if db.agents.find(it => it.name, unicode.name_key(typed)) is some((other_id, other))
+      and other_id != id {
+    fail calls.invalid("{other.name} is already on the list.", field: "name")
+  }
+
+  AgentName.of(unicode.trim(typed)) else typed
+}
