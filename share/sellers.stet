@@ -4,3 +4,7 @@ import unicode
 pub type AgentName = Text
   where not unicode.trim(it).is_empty() and it.char_count() <= 60,
     "Enter the agent's name, in up to 60 characters."
+
+// Who sold a guest their trip. `agent` has the id of one on the lodge's list, and `unlisted` has a
+// name that the guest typed.
+pub type Seller = agent(Text) | unlisted(AgentName) | direct

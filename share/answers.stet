@@ -1,0 +1,45 @@
+// What a guest says about the lodge. They answer on the same scale before and after their trip, so
+// that the two can be compared.
+
+pub table Subject | label: Str  | noun: Str {
+  boat            | "Boat ride" | "the boat ride"
+  rooms           | "Rooms"     | "the rooms"
+  food            | "Food"      | "the food"
+  wildlife        | "Wildlife"  | "the wildlife"
+}
+
+pub type Rating = Int where 1 <= it <= 5, "Choose a rating from 1 to 5."
+pub type Note = Text where it.char_count() <= 500, "Keep this to 500 characters."
+
+pub const ratings: List<Rating> = [1, 2, 3, 4, 5]
+
+pub table rating_word(rating: Rating) -> Str {
+  1    => "Poor"
+  2    => "Fair"
+  3    => "Good"
+  4    => "Great"
+  else => "Superb"
+}
+
+// A guest may leave a subject unrated, and still write about it.
+pub data Answer { rating: Rating? = none, note: Note = "" }
+
+pub data Answers {
+  boat: Answer = Answer {},
+  rooms: Answer = Answer {},
+  food: Answer = Answer {},
+  wildlife: Answer = Answer {},
+}
+
+pub fn Answers.about(self, subject: Subject) -> read Answer {
+  match subject {
+    :boat => @boat
+    :rooms => @rooms
+    :food => @food
+    :wildlife => @wildlife
+  }
+}
+
+pub fn Answers.has_rating(self) -> Bool {
+  Subject.all.any(subject => @about(subject).rating is not none)
+}
