@@ -1,9 +1,65 @@
 // Who may see and do what. Queries and mutations get their rows from these functions, and don't
 // test the user themselves. One that takes `Staff` is for managers, since only they can get one.
 import calls
-import server/backend { Staff }
-import ./state { Agent, State }
+import server/backend { Staff, User }
+import server/private_rows
+import ../share/answers { Answers }
+import ../share/stages { Stage }
+import ./roles { Role }
+import ./state { Agent, State, Trip }
+
+pub fn is_manager(user: User) -> Bool { user.role >= Role.manager.rank() }
 
 pub fn agent(db: State, _manager: Staff, id: Str) -> Agent {
   db.agents.get(id) else fail calls.not_found("That agent isn't on the list.")
+}
+
+// ## Trips
+
+pub fn check_may_travel(user: User) {
+  if is_manager(user) { fail calls.forbidden("Managers don't rate their own lodge.") }
+}
+
+pub fn own_trips(db: State, user: User) -> List<(Text, Trip)> {
+  db.trips.all_with_key(it => it.guest, user.id).to_list()
+}
+
+// Someone else's trip is refused just as a missing one is, so that a stranger learns nothing.
+pub fn own_trip(db: State, user_id: Str, id: Str) -> Trip {
+  if db.trips.get(id) is some(trip) and trip.guest_id == user_id { return trip }
+  fail calls.not_found("That trip isn't here. It may have been canceled.")
+}
+
+// ## Answers
+
+// The first row that matches wins.
+table may_read_answers(stage: Stage, is_own: Bool, is_manager: Bool) -> Bool {
+  :upcoming | true | _    => true
+  :reviewed | true | _    => true
+  :reviewed | _    | true => true
+  _         | _    | _    => false
+}
+
+fn may_read(db: State, user: User, trip_id: Str) -> Bool {
+  db.trips.get(trip_id) is some(trip)
+    and may_read_answers(trip.stage, trip.guest_id == user.id, is_manager(user))
+}
+
+// Returns none if the guest gave no expectations, or if this user may not see them now.
+pub fn expectations(db: State, user: User, trip_id: Str) -> Answers? {
+  spec trip = db.trips.row(trip_id)
+  spec is_own = trip?.guest_id == user.id
+
+  // They're sealed from the arrival until the review, whoever asks.
+  claim if trip?.stage == :arrived { result is none }
+  claim if result is not none { is_own or (user.role >= 1 and trip?.stage == :reviewed) }
+
+  // Otherwise their guest can read them, and after the review so can a manager.
+  claim if (is_own and trip?.stage != :arrived) or (user.role >= 1 and trip?.stage == :reviewed) {
+    (result is not none) == db.expectations.has(trip_id)
+  }
+
+  if not may_read(db, user, trip_id) { return none }
+  stored = try db.expectations.get(trip_id)
+  stored.read(private_rows.read_as(stored.owner))?.answers
 }

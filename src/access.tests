@@ -4,6 +4,8 @@ import server/two_worlds
 import ./account { joined, signed_in }
 import ./main { play }
 import ./people { invited }
+import ./plans { plan_for, rated }
+import ./agents
 
 // This fails if a user can see or change what's another's, or use what's only for staff. It finds
 // each export by itself, and the list says what's meant to be shared.
@@ -12,6 +14,7 @@ test "each route keeps users apart" with scenarios {
   access_test.run(play, set_up_users, [
     :shared("/_calls/account/join"),
     :shared("/_calls/reset/*"),
+    :shared_reply("/_calls/plans/agent_choices"),
   ])
 }
 
@@ -27,6 +30,8 @@ test "only a manager can tell what a guest's email address is" with scenarios {
       () => admin.post_call(Server.people.invite("Ann", "ann@example.com", :guest)),
       () => admin.post_call(Server.people.invite("Ann", "amy@example.com", :guest)),
     )
+
+    _ = bo.send(Server.plans.start(plan_for(rated(3, 3, 3, 3))))
   })
 }
 
@@ -43,6 +48,10 @@ fn set_up_users(name: Str) -> Customer {
   expect signed_out.post("/_calls/sign_out", "").status() == 204
   ((clerk, _), (leaver, leaver_id)) =
     (invited("clerk-{name}", :manager), invited("left-{name}", :manager))
+  agent = admin.send(Server.agents.add("{name} Tours"))
+  var expected = rated(3, 3, 4, 5)
+  expected.food.note = "Fish for {name}"
+  _ = user.send(Server.plans.start(plan_for(expected, :agent(agent))))
   Customer {
     people: [user],
     staff: [copy admin, copy clerk],  // They may see every user's data.

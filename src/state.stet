@@ -32,14 +32,22 @@ pub data Trip {
   stage: Stage = :upcoming,
 }
 
-pub data TripIndexes { guest: store.Index<Text>, stage: store.Index<Text> }
+pub data TripIndexes {
+  guest: store.Index<Text>,
+  stage: store.Index<Text>,
+  upcoming_guest: store.Index<Text>,
+}
 
 pub TripIndexes is store.Indexes<Text, Trip> {
   fn add_keys(edit self, _id: Text, trip: Trip) {
     @guest.add(trip.guest_id)
     @stage.add(trip.stage.name)
+    if trip.stage is :upcoming { @upcoming_guest.add_unique(trip.guest_id) }
   }
 }
+
+// One filled-in form, from before a trip or after it.
+pub data Survey { answers: Answers, sent_at: Moment }
 
 pub type State {
   pub names: store.Table<Text, UserName> = store.Table(),  // by user id
@@ -47,8 +55,8 @@ pub type State {
   pub trips: store.Table<Text, Trip, store.InMemory, TripIndexes> = store.Table(),
 
   // These two are by trip id. Only access.stet can look inside their rows.
-  pub expectations: store.Table<Text, Private<Answers>> = store.Table(),
-  pub reviews: store.Table<Text, Private<Answers>> = store.Table(),
+  pub expectations: store.Table<Text, Private<Survey>> = store.Table(),
+  pub reviews: store.Table<Text, Private<Survey>> = store.Table(),
 }
 
 pub State is store.Tables
@@ -162,4 +170,14 @@ fn State.has_arrived(self, trip_id: Str) -> Bool {
 
 fn State.is_guest_of(self, trip_id: Str, user_id: Str) -> Bool {
   @trips.get(trip_id) is some(trip) and trip.guest_id == user_id
+}
+
+// Returns that trip's id. A guest has at most one.
+pub fn State.upcoming_trip_of(self, guest_id: Str) -> Text? {
+  @trips.find(it => it.upcoming_guest, guest_id)?.0
+}
+
+pub fn State.remove_trip(edit self, id: Str) {
+  @trips.remove(id)
+  @expectations.remove(id)
 }

@@ -22,8 +22,8 @@ fn anns_trip(stage: Stage) -> Trip {
 
 fn march(day: Int) -> time.Date { time.Date.of(2027, 3, day) else never }
 
-fn rated(owner: Str, rating: answers.Rating) -> Private<Answers> {
-  Private(owner, Answers { food: Answer { rating } })
+fn rated(owner: Str, rating: answers.Rating) -> Private<Survey> {
+  Private(owner, Survey { answers: Answers { food: Answer { rating } }, sent_at: Moment.epoch() })
 }
 
 fn set_stage(edit db: State, id: Str, stage: Stage) { db.trips.put(id, anns_trip(stage)) }

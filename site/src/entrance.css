@@ -9,6 +9,7 @@ aside {
 }
 
 .words { display: grid; gap: 1rem; max-width: 38rem; padding: 14vh 3.5rem 1rem; font-size: 1.15rem }
+.words p { margin: 0 }
 .name { font: 600 3rem/1.1 var(--font-heading) }
 .name em { color: #f0b556; font-weight: 400 }
 svg { width: 100%; height: auto }
@@ -17,7 +18,8 @@ main { align-self: center; width: min(100%, 26rem); margin-inline: auto; padding
 @media (max-width: 50rem) {
   .entrance { grid-template: auto 1fr / 1fr }
   .words { padding: 1.75rem 1.5rem 0; font-size: 1rem }
-  .name { font-size: 1.9rem }
+  .words p { margin: 0 }
+.name { font-size: 1.9rem }
   svg { height: 8.5rem }
   main { align-self: start }
 }
