@@ -13,6 +13,9 @@ h2 { font: 600 1.35rem/1.25 var(--font-heading) }
 .brand { font-family: var(--font-heading); font-size: 1.1rem }
 .for-guest { max-width: 52rem }
 .short { max-width: 28rem }
+.two-lines { display: grid }
+.two-lines small { color: var(--muted-foreground) }
+.row-actions { flex-wrap: nowrap; justify-content: end }
 .fine-print { flex-wrap: nowrap; font-size: 0.9rem }
 .fine-print svg { flex: none }
 

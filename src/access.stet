@@ -30,6 +30,18 @@ pub fn own_trip(db: State, user_id: Str, id: Str) -> Trip {
   fail calls.not_found("That trip isn't here. It may have been canceled.")
 }
 
+pub fn any_trip(db: State, _manager: Staff, id: Str) -> Trip {
+  db.trips.get(id) else fail calls.not_found("That trip has been removed.")
+}
+
+pub fn trips_at(db: State, _manager: Staff, stage: Stage) -> List<(Text, Trip)> {
+  db.trips.all_with_key(it => it.stage, stage.name).to_list()
+}
+
+pub fn count_at(db: State, _manager: Staff, stage: Stage) -> Int {
+  db.trips.count_by(it => it.stage, stage.name)
+}
+
 // ## Answers
 
 // The first row that matches wins.

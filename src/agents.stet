@@ -2,7 +2,7 @@
 import calls { Edit }
 import unicode
 import server/backend { Staff, Tx }
-import ../share/sellers { AgentName }
+import ../share/sellers { AgentName, Seller }
 import ./access
 import ./state { Agent, State }
 
@@ -35,6 +35,14 @@ export mutation rename(
 
 export mutation set_offered(manager: Staff, edit db: State, id: Text, is_offered: Bool) {
   db.agents.put(id, Agent { ..access.agent(db, manager, id), is_offered })
+}
+
+pub fn seller_name(db: State, seller: Seller) -> Text {
+  match seller {
+    :agent(id) => db.agents.get(id)?.name else panic("an agent is never removed")
+    :unlisted(name) => "{name} (not listed)"
+    :direct => "Direct bookings"
+  }
 }
 
 // Two agents with one name would split that agent's guests, and could hide a pattern.

@@ -5,6 +5,7 @@ import ./entrance { Entrance }
 import ./layout { Layout }
 import ./account_screen
 import ./agents_screen
+import ./desk_screen
 import ./home_screen
 import ./people_screen
 import ./reset_screens

@@ -16,6 +16,8 @@ view Home() at "/" in Shell {
   if @mine.first() is some(trip) {
     if trip.progress is :upcoming(plan) {
       <PlanEditor id={trip.id} plan={plan} agents={@agents}/>
+    } else {
+      <p class="alert">"Your expectations are sealed until you've sent your review."</p>
     }
   } else {
     <NewPlanForm agents={@agents}/>

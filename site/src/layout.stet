@@ -32,6 +32,7 @@ pub view Shell(children: view()) in Layout {
       <a class="brand" href="/"><Icon name={icons.leaf}/>"Expected and Found"</a>
       if @me.is_manager {
         <nav>
+          <NavLink section="guests" icon={icons.luggage}>"Guests"</NavLink>
           <NavLink section="agents" icon={icons.store}>"Agents"</NavLink>
           <NavLink section="people" icon={icons.users}>"People"</NavLink>
         </nav>

@@ -1,0 +1,63 @@
+// The buttons on a guest's row at the front desk.
+import calls
+import icons { Icon }
+import locale
+import time
+import widgets/dialog
+import widgets/menus
+import widgets/toasts
+import ../../src/desk { Booking }
+
+pub view UpcomingActions(booking: Booking, today: time.Date) {
+  live decision = calls.deciding_on(booking)
+
+  fn mark_arrived() {
+    (name, detail) = (copy booking.name, arrival_warning(booking, today))
+    if await dialog.confirm("Has {name} arrived?", detail: detail, accept: "Yes, they're here") {
+      await Server.desk.mark_arrived(@decision.seen)
+      toasts.show("{name} has arrived.", kind: :success)
+    }
+  }
+
+  fn remove() {
+    is_sure = await dialog.confirm(
+      "Remove {booking.name}'s trip?",
+      detail: "Their expectations will be deleted too. They keep their account.",
+      accept: "Remove",
+      is_destructive: true,
+    )
+
+    if is_sure { await Server.desk.remove(@decision.seen) }
+  }
+
+  <div class="row row-actions">
+    <button
+      class="small"
+      aria-label="Mark {booking.name} as arrived"
+      on.click={await mark_arrived()}
+    >
+      "Mark as arrived"
+    </button>
+    <menus.Menu class="ghost icon small" aria-label="More for {booking.name}">
+      view label() { <Icon name={icons.ellipsis}/> }
+      <menus.MenuItem on.click={await remove()}>"Remove trip"</menus.MenuItem>
+    </menus.Menu>
+  </div>
+}
+
+// An arrival can't be undone, so this mentions whatever suggests a slip.
+fn arrival_warning(booking: Booking, today: time.Date) -> Text {
+  early: Text = if booking.arrives_on > today {
+    "They aren't due until {locale.date(booking.arrives_on)}. "
+  } else {
+    ""
+  }
+
+  effect = if booking.has_expectations {
+    "Their expectations will be locked."
+  } else {
+    "They haven't given any expectations, so their review won't count toward the gaps."
+  }
+
+  "{early}{effect} This can't be undone."
+}

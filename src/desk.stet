@@ -1,0 +1,92 @@
+// The front desk, where managers see who's coming and mark who has arrived.
+import calls { Seen }
+import fields
+import text_search
+import time
+import extra/data_table { Query, ServerPage }
+import extra/text_order
+import server/backend { Now, Staff, Tx }
+import ../share/lodge_time { lodge_date }
+import ../share/stages { Stage }
+import ./access
+import ./account
+import ./agents
+import ./state { database, State, Trip }
+
+// A trip as a manager saw it when they chose to mark or remove it.
+pub data Booking { key id: Text, name: Text, arrives_on: time.Date, has_expectations: Bool }
+
+pub data DeskRow { booking: Booking, email: Text, sold_by: Text }
+
+pub DeskRow is fields.Fields
+
+pub data Register { stage: Stage, page: ServerPage<DeskRow>, today: time.Date }
+
+pub data Counts { upcoming: Int, arrived: Int, reviewed: Int }
+
+export query counts(manager: Staff, db: State) -> Counts {
+  Counts {
+    upcoming: access.count_at(db, manager, :upcoming),
+    arrived: access.count_at(db, manager, :arrived),
+    reviewed: access.count_at(db, manager, :reviewed),
+  }
+}
+
+export query list(manager: Staff, now: Now, stage: Stage, query: Query) -> Register {
+  db = database.state()
+  var rows = access.trips_at(db, manager, stage).map(((id, trip)) => DeskRow {
+    booking: booking(db, id, trip),
+    email: database.members().get(trip.guest_id)?.name else "",
+    sold_by: if trip.seller is some(seller) { agents.seller_name(db, seller) } else { "" },
+  })
+
+  words = query.search_words()
+  rows.retain(row => words.all(word => {
+    text_search.contains("{row.booking.name} {row.email} {row.sold_by}", word)
+  }))
+
+  sort(edit rows, query.order(stage.usual_order()))
+  Register { stage, page: query.page_of(rows), today: lodge_date(now) }
+}
+
+fn sort(edit rows: List<DeskRow>, order: data_table.Sort) {
+  match order.field {
+    "name" => text_order.sort_by(edit rows, row => row.booking.name)
+    "sold_by" => text_order.sort_by(edit rows, row => row.sold_by)
+    else => rows.sort_by(row => row.booking.arrives_on)
+  }
+
+  if order.is_descending { rows.reverse() }
+}
+
+// This locks and seals the guest's expectations. Today becomes the trip's date.
+export mutation mark_arrived(manager: Staff, edit db: State, edit tx: Tx, seen: Seen<Booking>) {
+  trip = upcoming_as_seen(db, manager, seen)
+  db.trips.put(seen.value.id, Trip { ..trip, stage: :arrived, arrives_on: lodge_date(tx.now) })
+}
+
+// For a guest who isn't coming after all.
+export mutation remove(manager: Staff, edit db: State, seen: Seen<Booking>) {
+  _ = upcoming_as_seen(db, manager, seen)
+  db.remove_trip(seen.value.id)
+}
+
+fn upcoming_as_seen(db: State, manager: Staff, seen: Seen<Booking>) -> Trip {
+  trip = access.any_trip(db, manager, seen.value.id)
+  current = booking(db, seen.value.id, trip)
+  if trip.stage is not :upcoming {
+    fail calls.invalid("{current.name} has already been marked as arrived.")
+  }
+
+  seen.check_unchanged(current)
+  trip
+}
+
+fn booking(db: State, id: Str, trip: Trip) -> Booking {
+  Booking {
+    id,
+    name: account.name_of(db, trip.guest_id),
+    arrives_on: trip.arrives_on,
+    has_expectations: db.expectations.has(id),
+  }
+}
