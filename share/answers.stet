@@ -43,3 +43,11 @@ pub fn Answers.about(self, subject: Subject) -> read Answer {
 pub fn Answers.has_rating(self) -> Bool {
   Subject.all.any(subject => @about(subject).rating is not none)
 }
+
+// What one guest said before one trip, and after it.
+pub data Comparison { expected: Answers, found: Answers }
+
+// It's negative if the guest was let down, and none unless they rated the subject both times.
+pub fn Comparison.gap(self, subject: Subject) -> Int? {
+  (try @found.about(subject).rating) - (try @expected.about(subject).rating)
+}

@@ -6,6 +6,9 @@
   --font-size: 15px;
   --font-heading: "Iowan Old Style", "Palatino Linotype", Charter, Georgia, serif;
   --radius: 10px;
+  --hope: light-dark(#c98512, #f0b556);
+  --better: light-dark(#2b8a5c, #5cc592);
+  --worse: light-dark(#c2452a, #f08568);
 }
 
 h1 { font-size: 1.9rem }
@@ -16,8 +19,23 @@ h2 { font: 600 1.35rem/1.25 var(--font-heading) }
 .two-lines { display: grid }
 .two-lines small { color: var(--muted-foreground) }
 .row-actions { flex-wrap: nowrap; justify-content: end }
+.back { display: inline-flex; align-items: center; gap: 0.3rem; width: fit-content; text-decoration: none }
+.back + * { margin-top: 0.5rem }
 .fine-print { flex-wrap: nowrap; font-size: 0.9rem }
 .fine-print svg { flex: none }
+
+.seal {
+  display: flex;
+  align-items: center;
+  gap: 1rem;
+  padding: 1rem 1.25rem;
+  border: 1px dashed var(--hope);
+  border-radius: var(--radius);
+  background: color-mix(in oklab, var(--hope) 12%, var(--card));
+}
+
+.seal svg { flex: none; width: 2rem; height: 2rem; color: var(--hope) }
+.seal p { margin: 0 }
 
 .medallion {
   display: inline-grid;

@@ -3,7 +3,7 @@
 import calls
 import server/backend { Staff, User }
 import server/private_rows
-import ../share/answers { Answers }
+import ../share/answers { Answers, Comparison }
 import ../share/stages { Stage }
 import ./roles { Role }
 import ./state { Agent, State, Trip }
@@ -74,4 +74,19 @@ pub fn expectations(db: State, user: User, trip_id: Str) -> Answers? {
   if not may_read(db, user, trip_id) { return none }
   stored = try db.expectations.get(trip_id)
   stored.read(private_rows.read_as(stored.owner))?.answers
+}
+
+// Returns both sets of answers, or none until the trip is reviewed or if this user may not see it.
+pub fn comparison(db: State, user: User, trip_id: Str) -> Comparison? {
+  spec trip = db.trips.row(trip_id)
+  spec is_entitled = trip?.guest_id == user.id or user.role >= 1
+  claim if result is not none { is_entitled }
+  claim if is_entitled and trip?.stage == :reviewed {
+    (result is not none) == db.reviews.has(trip_id)
+  }
+
+  if not may_read(db, user, trip_id) { return none }
+  stored = try db.reviews.get(trip_id)
+  review = try stored.read(private_rows.read_as(stored.owner))
+  Comparison { expected: expectations(db, user, trip_id) else Answers {}, found: review.answers }
 }

@@ -1,11 +1,14 @@
+import calls { Edit }
 import server/access_test { Customer }
-import server/scenarios { anonymous }
+import server/scenarios { anonymous, as_user }
 import server/two_worlds
 import ./account { joined, signed_in }
+import ./desk { arrive, arrived_on }
 import ./main { play }
 import ./people { invited }
 import ./plans { plan_for, rated }
 import ./agents
+import ./trips
 
 // This fails if a user can see or change what's another's, or use what's only for staff. It finds
 // each export by itself, and the list says what's meant to be shared.
@@ -35,6 +38,30 @@ test "only a manager can tell what a guest's email address is" with scenarios {
   })
 }
 
+// Ann's laptop sees her expectations before she arrives. Her phone is only used after that. Sending
+// the review is the one call that's meant to reveal them.
+test "nothing tells anyone, even its guest, what an arrived trip's expectations are"
+    with scenarios {
+  set_time_limit(5m)
+  two_worlds.run(play, except: ["POST /_calls/trips/review"], worlds => {
+    (admin, laptop, (bo, _)) = (signed_in("admin"), joined("ann"), invited("bo"))
+    signing_in = Server.account.sign_in("ann@example.com", "a-password")
+    phone = as_user("phone").with_login(anonymous().post_call(signing_in))
+    (one, other) = (plan_for(rated(1, 2, 3, 4)), plan_for(rated(5, 0, 0, 1)))
+    _ = worlds.secretly_either(
+      owner: laptop,
+      outsiders: [copy phone, copy admin, copy bo, anonymous()],
+      () => laptop.post_call(Server.plans.start(one)),
+      () => laptop.post_call(Server.plans.start(other)),
+    )
+
+    id = copy laptop.send(Server.trips.mine())[0].id
+    arrive(admin, id)
+    _ = phone.post_call(Server.plans.revise(id, Edit.of(one, other)))
+    bo.send(Server.trips.review(arrived_on(bo, admin, one), rated(3, 3, 3, 3)))
+  })
+}
+
 // List what a lower role may use after `except`, so that a route that's added later is refused too.
 const only_for_admins = """
   /_calls/people/* except /_calls/people/list /_calls/people/invite /_calls/people/withdraw
@@ -51,7 +78,12 @@ fn set_up_users(name: Str) -> Customer {
   agent = admin.send(Server.agents.add("{name} Tours"))
   var expected = rated(3, 3, 4, 5)
   expected.food.note = "Fish for {name}"
-  _ = user.send(Server.plans.start(plan_for(expected, :agent(agent))))
+  plan = plan_for(expected, :agent(agent))
+
+  // They have a trip at each stage.
+  (reviewed, _) = (arrived_on(user, admin, plan), arrived_on(user, admin, plan))
+  user.send(Server.trips.review(reviewed, expected))
+  _ = user.send(Server.plans.start(plan))
   Customer {
     people: [user],
     staff: [copy admin, copy clerk],  // They may see every user's data.

@@ -5,7 +5,8 @@ import text_search
 import time
 import extra/data_table { Query, ServerPage }
 import extra/text_order
-import server/backend { Now, Staff, Tx }
+import server/backend { Now, Staff, Tx, User }
+import ../share/answers { Comparison }
 import ../share/lodge_time { lodge_date }
 import ../share/stages { Stage }
 import ./access
@@ -37,7 +38,7 @@ export query list(manager: Staff, now: Now, stage: Stage, query: Query) -> Regis
   var rows = access.trips_at(db, manager, stage).map(((id, trip)) => DeskRow {
     booking: booking(db, id, trip),
     email: database.members().get(trip.guest_id)?.name else "",
-    sold_by: if trip.seller is some(seller) { agents.seller_name(db, seller) } else { "" },
+    sold_by: sold_by(db, trip),
   })
 
   words = query.search_words()
@@ -57,6 +58,21 @@ fn sort(edit rows: List<DeskRow>, order: data_table.Sort) {
   }
 
   if order.is_descending { rows.reverse() }
+}
+
+pub data Review { name: Text, arrives_on: time.Date, sold_by: Text, comparison: Comparison }
+
+export query review(manager: Staff, db: State, id: Text) -> Review {
+  trip = access.any_trip(db, manager, id)
+  comparison = access.comparison(db, User.of_staff(manager), id)
+    else fail calls.not_found("That trip hasn't been reviewed yet.")
+
+  name = account.name_of(db, trip.guest_id)
+  Review { name, arrives_on: trip.arrives_on, sold_by: sold_by(db, trip), comparison }
+}
+
+fn sold_by(db: State, trip: Trip) -> Text {
+  if trip.seller is some(seller) { agents.seller_name(db, seller) } else { "" }
 }
 
 // This locks and seals the guest's expectations. Today becomes the trip's date.

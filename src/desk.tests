@@ -7,6 +7,7 @@ import ./account { joined, signed_in }
 import ./main { play }
 import ./people { invited }
 import ./plans { Plan, march, plan_for, rated }
+import ./trips
 
 pub fn rows_at(manager: TestClient, stage: Stage) -> List<DeskRow> {
   manager.send(Server.desk.list(stage, Query {})).page.rows
@@ -19,6 +20,13 @@ pub fn seen_booking(manager: TestClient, id: Str) -> Seen<Booking> {
 
 pub fn arrive(manager: TestClient, id: Str) {
   manager.send(Server.desk.mark_arrived(seen_booking(manager, id)))
+}
+
+// Has a guest send a plan and arrive, and returns the trip's id.
+pub fn arrived_on(guest: TestClient, manager: TestClient, plan: Plan) -> Text {
+  id = guest.send(Server.plans.start(plan))
+  arrive(manager, id)
+  id
 }
 
 test "the desk lists who's coming, soonest first, and marks an arrival" with scenarios, test_tabs {
@@ -97,6 +105,8 @@ test "a save that's overtaken by the arrival is refused, and the guest is told"
     expect becomes_true(20s, () => tab.screen().contains("so your expectations are locked"))
     wait(30s)
     expect tab.has_text(css("main"), "Your expectations are sealed")
+    ann.send(Server.trips.review(id, rated(2, 2, 2, 2)))
+    expect manager.send(Server.desk.review(id)).comparison.expected == rated(3, 3, 3, 3)
   })
 }
 

@@ -18,7 +18,7 @@ import ./routes
 import ./state { database }
 
 // Nothing else can look inside a guest's answers, and these say exactly whom they show them to.
-claim never uses private_rows.read_as except [access.expectations]
+claim never uses private_rows.read_as except [access.expectations, access.comparison]
 
 fn main() {
   system.private_file_modes()  // so that this machine's other users can't read what it saves

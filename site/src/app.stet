@@ -6,10 +6,11 @@ import ./layout { Layout }
 import ./account_screen
 import ./agents_screen
 import ./desk_screen
-import ./home_screen
 import ./people_screen
 import ./reset_screens
+import ./review_screen
 import ./sign_in { SignInForm }
+import ./trip_screens
 
 const config = site.Config {}
 

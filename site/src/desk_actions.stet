@@ -6,9 +6,26 @@ import time
 import widgets/dialog
 import widgets/menus
 import widgets/toasts
+import ../../share/stages { Stage }
 import ../../src/desk { Booking }
 
-pub view UpcomingActions(booking: Booking, today: time.Date) {
+pub view Actions(booking: Booking, stage: Stage, today: time.Date) {
+  <div class="row row-actions">
+    match stage {
+      :upcoming => <UpcomingActions booking={booking} today={today}/>
+      :arrived => {}
+      :reviewed => <a
+        class="row-link"
+        href="/guests/{booking.id}"
+        aria-label="Read {booking.name}'s review"
+      >
+        "Read review"
+      </a>
+    }
+  </div>
+}
+
+view UpcomingActions(booking: Booking, today: time.Date) {
   live decision = calls.deciding_on(booking)
 
   fn mark_arrived() {
@@ -30,19 +47,13 @@ pub view UpcomingActions(booking: Booking, today: time.Date) {
     if is_sure { await Server.desk.remove(@decision.seen) }
   }
 
-  <div class="row row-actions">
-    <button
-      class="small"
-      aria-label="Mark {booking.name} as arrived"
-      on.click={await mark_arrived()}
-    >
-      "Mark as arrived"
-    </button>
-    <menus.Menu class="ghost icon small" aria-label="More for {booking.name}">
-      view label() { <Icon name={icons.ellipsis}/> }
-      <menus.MenuItem on.click={await remove()}>"Remove trip"</menus.MenuItem>
-    </menus.Menu>
-  </div>
+  <button class="small" aria-label="Mark {booking.name} as arrived" on.click={await mark_arrived()}>
+    "Mark as arrived"
+  </button>
+  <menus.Menu class="ghost icon small" aria-label="More for {booking.name}">
+    view label() { <Icon name={icons.ellipsis}/> }
+    <menus.MenuItem on.click={await remove()}>"Remove trip"</menus.MenuItem>
+  </menus.Menu>
 }
 
 // An arrival can't be undone, so this mentions whatever suggests a slip.

@@ -5,7 +5,7 @@ import extra/data_table { DataTable, Query }
 import widgets/tabs
 import ../../share/stages { Stage }
 import ../../src/desk { Counts, DeskRow }
-import ./desk_actions { UpcomingActions }
+import ./desk_actions { Actions }
 import ./layout { Shell }
 
 table tab_label(stage: Stage) -> Str {
@@ -101,7 +101,7 @@ view Cell(row: DeskRow, field: Str, stage: Stage, today: time.Date) {
     "arrives_on" => <ArrivalDate date={@booking.arrives_on} stage={stage} today={today}/>
     "sold_by" => <span class="sold-by">{row.sold_by}</span>
     "expectations" => <ExpectationsStatus is_given={@booking.has_expectations} stage={stage}/>
-    else => if stage is :upcoming { <UpcomingActions booking={@booking} today={today}/> }
+    else => <Actions booking={@booking} stage={stage} today={today}/>
   }
 }
 

@@ -1,4 +1,5 @@
 // What the screens share.
+import drafts
 import icons { Icon }
 import router
 import widgets/dialog
@@ -48,7 +49,10 @@ pub view Shell(children: view()) in Layout {
         </button>
       </div>
     </header>
-    <main class="flow" class.for-guest={not @me.is_manager}>children()</main>
+    <main class="flow" class.for-guest={not @me.is_manager}>
+      children()
+      <drafts.UnsavedDrafts/>
+    </main>
   </div>
 }
 
@@ -57,6 +61,10 @@ view NavLink(section: Literal, icon: icons.Drawing, children: view()) {
     <Icon name={icon}/>
     children()
   </a>
+}
+
+pub view BackLink(children: view(), ...a) {
+  <a class="back" ...><Icon name={icons.arrow_left}/>children()</a>
 }
 
 // An input and its label. If what's typed is refused, Stet puts the reason after the label, inside

@@ -49,7 +49,7 @@ pub view PlanEditor(id: Text, plan: Plan, agents: List<AgentChoice>) {
   </form>
 }
 
-const saved_message = "Saved. You can change your answers until you arrive."
+const saved_message = "Your expectations are saved."
 
 fn cancel(id: Text) {
   is_sure = await dialog.confirm(

@@ -1,0 +1,95 @@
+// A guest's screens. Each trip shows the one thing that there is to do or to read at its stage.
+import locale
+import ../../share/stages { Stage }
+import ../../src/plans { AgentChoice }
+import ../../src/trips { OwnTrip, Progress }
+import ./comparison { ComparisonCards }
+import ./layout { Shell }
+import ./plan_forms { NewPlanForm, PlanEditor }
+import ./review_form { ReviewForm }
+
+// Shows the trip that the address names, or else the latest.
+view Home(trip: Text? = none) at "/" in Shell {
+  live mine = await Server.trips.mine()
+  live agents = await Server.plans.agent_choices()
+  live shown = @mine.first_where(it => it.id == trip) else @mine.first()
+
+  <title>"Your trip"</title>
+  if @shown is some(shown) {
+    <TripView trip={shown} agents={@agents} key={shown.id}/>
+    <OtherTrips mine={@mine} shown_id={shown.id}/>
+  } else {
+    <Heading stage={:upcoming}/>
+    <NewPlanForm agents={@agents}/>
+  }
+}
+
+view NewTrip() at "/new-trip" in Shell {
+  live agents = await Server.plans.agent_choices()
+
+  <title>"Your next trip"</title>
+  <Heading stage={:upcoming}/>
+  <NewPlanForm agents={@agents}/>
+}
+
+view TripView(trip: OwnTrip, agents: List<AgentChoice>) {
+  <Heading stage={stage_of(trip.progress)}/>
+  match trip.progress {
+    :upcoming(plan) => {
+      if trip.has_expectations {
+        <p class="alert success">
+          "We have your expectations. You can change them until you arrive."
+        </p>
+      }
+      <PlanEditor id={trip.id} plan={plan} agents={agents}/>
+    }
+    :arrived => <ReviewForm trip={trip}/>
+    :reviewed(comparison) => <ComparisonCards comparison={comparison}/>
+  }
+}
+
+table stage_of(progress: Progress) -> Stage {
+  :upcoming(_) => :upcoming
+  :arrived     => :arrived
+  :reviewed(_) => :reviewed
+}
+
+// Each stage's step, its heading, and the line under that.
+table wording(stage: Stage) -> (Str, Str, Str) {
+  :upcoming => ("Before the boat", "What do you expect?", "Go by what you've read and been told.")
+  :arrived  => ("After your stay", "What did you find?", "Answer at the end of your stay.")
+  :reviewed => ("Side by side", "Thank you", "Here's what you expected, beside what you found.")
+}
+
+view Heading(stage: Stage) {
+  <ol class="steps">
+    for step in Stage.all key step {
+      <li aria-current={if step == stage { "step" }} class.done={Int(step) < Int(stage)}>
+        {wording(step).0}
+      </li>
+    }
+  </ol>
+  <hgroup>
+    <h1>{wording(stage).1}</h1>
+    <p>{wording(stage).2}</p>
+  </hgroup>
+}
+
+view OtherTrips(mine: List<OwnTrip>, shown_id: Str) {
+  if mine.size > 1 {
+    <section>
+      <h2>"Your other trips"</h2>
+      <ul class="list">
+        for trip in mine if trip.id != shown_id {
+          <li>
+            <a href="/?trip={trip.id}">{locale.date(trip.arrives_on, :long)}</a>
+            if trip.progress is :arrived { <span class="badge warning">"Not reviewed yet"</span> }
+          </li>
+        }
+      </ul>
+    </section>
+  }
+  if not mine.any(trip => trip.progress is :upcoming(_)) {
+    <p class="muted">"Coming back? " <a href="/new-trip">"Add your next trip"</a></p>
+  }
+}
