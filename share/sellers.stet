@@ -8,3 +8,14 @@ pub type AgentName = Text
 // Who sold a guest their trip. `agent` has the id of one on the lodge's list, and `unlisted` has a
 // name that the guest typed.
 pub type Seller = agent(Text) | unlisted(AgentName) | direct
+
+// The gaps put every unlisted agent's guests together, under this id.
+pub const unlisted_id = "unlisted"
+
+pub fn Seller.group_id(self) -> Text {
+  match self {
+    :agent(id) => id
+    :unlisted(_) => unlisted_id
+    :direct => "direct"
+  }
+}

@@ -1,0 +1,64 @@
+// The totals behind a gap. Averages are in whole tenths of a point, so that the figure on the
+// screen is exactly the one that's judged.
+
+// Fewer reviews than this could be one bad day, or one family.
+pub const enough_pairs = 3
+
+// An average gap of half a point counts as a disappointment.
+pub const half_a_point = 5
+
+// A pair is one guest's two ratings of one subject. `expected` and `found` are the pairs' sums.
+pub data Tally { pairs: Int = 0, expected: Int = 0, found: Int = 0 }
+
+pub fn Tally.plus(self, other: Tally) -> Tally {
+  Tally {
+    pairs: @pairs + other.pairs,
+    expected: @expected + other.expected,
+    found: @found + other.found,
+  }
+}
+
+pub fn Tally.without(self, part: Tally) -> Tally {
+  Tally {
+    pairs: @pairs - part.pairs,
+    expected: @expected - part.expected,
+    found: @found - part.found,
+  }
+}
+
+pub fn Tally.average_expected(self) -> Int? { average(@expected, @pairs) }
+pub fn Tally.average_found(self) -> Int? { average(@found, @pairs) }
+pub fn Tally.gap(self) -> Int? { average(@found - @expected, @pairs) }
+
+pub fn Tally.has_enough(self) -> Bool { @pairs >= enough_pairs }
+
+pub fn Tally.is_let_down(self) -> Bool {
+  // It takes three pairs, and a shortfall of 0.45 or more, which is shown as 0.5.
+  claim result == (@pairs >= 3 and 100 * (@expected - @found) >= 45 * @pairs)
+
+  @has_enough() and @gap() is some(gap) and gap <= -half_a_point
+}
+
+// Rounds to the nearest tenth, and a half away from zero.
+fn average(sum: Int, count: Int) -> Int? {
+  claim (result is none) == (count <= 0)
+  claim if result is some(tenths) { -count <= 2 * (10 * sum - tenths * count) <= count }
+
+  if count <= 0 { return none }
+  tenths = (20 * sum.abs() + count) / (2 * count)
+  if sum < 0 { -tenths } else { tenths }
+}
+
+pub fn score_text(tenths: Int?) -> Text {
+  size = (tenths else return "–").abs()
+  "{size / 10}.{size % 10}"
+}
+
+pub fn gap_text(tenths: Int?) -> Text {
+  gap = tenths else return "–"
+  sign = if gap < 0 { "−" } else if gap > 0 { "+" } else { "" }
+  "{sign}{score_text(gap)}"
+}
+
+expect [average(-1, 4), average(1, 4), average(-4, 3), average(0, 0)] == [-3, 3, -13, none]
+expect [gap_text(-13), gap_text(-4), gap_text(0), gap_text(20)] == ["−1.3", "−0.4", "0.0", "+2.0"]

@@ -1,0 +1,94 @@
+// What one subject's gaps suggest: work at the lodge, or an agent who oversells.
+import ./tally { Tally, half_a_point }
+
+// The guests of one agent, or those who booked directly.
+pub data Group { key id: Text, name: Text, tally: Tally }
+
+pub type Verdict =
+  | too_few
+  | fine
+  | unclear  // Guests are let down, but there aren't two groups to compare.
+  | lodge
+  | oversold(Group)
+  | mixed  // Some groups are let down, and no single one stands out.
+
+// `unlisted` is the guests of every agent who isn't on the list. They can't be blamed as one, but
+// together with the groups that are too small, they make one more group to compare.
+pub fn judge(groups: [Group], unlisted: Tally) -> Verdict {
+  spec large = groups.count(group => group.tally.pairs >= 3)
+  spec unhappy = groups.count(group => group.tally.is_let_down())
+  spec others = the_rest(groups, unlisted)
+
+  // The lodge is blamed exactly when there are two or more groups, and all are let down.
+  claim (result is :lodge)
+    == (unhappy == large
+      and if others.pairs >= 3 { large >= 1 and others.is_let_down() } else { large >= 2 })
+
+  // An agent is blamed exactly when only their guests are let down, and by clearly more.
+  claim (result is :oversold(_))
+    == (unhappy == 1
+      and not others.is_let_down()
+      and (large >= 2 or others.pairs >= 3)
+      and any group in groups {
+        group.tally.is_let_down() and stands_out(group.tally, total(groups, unlisted))
+      })
+
+  // Nobody is sent to mend what pleases some agent's guests.
+  claim if result is :lodge {
+    every group in groups {
+      group.tally.pairs < 3 or group.tally.found < group.tally.expected
+    }
+  }
+
+  // No agent is accused on a review or two, or of what lets down another's guests too.
+  claim if result is :oversold(accused) {
+    groups.has(accused)
+      and accused.tally.pairs >= 3
+      and accused.tally.found < accused.tally.expected
+      and every group in groups { group == accused or not group.tally.is_let_down() }
+  }
+
+  // No disappointment is reported as fine.
+  claim if result is :fine { unhappy == 0 and not total(groups, unlisted).is_let_down() }
+
+  (everyone, rest) = (total(groups, unlisted), the_rest(groups, unlisted))
+  let_down = groups.filter(group => group.tally.is_let_down())
+  compared_count = groups.count(group => group.tally.has_enough()) + one_if(rest.has_enough())
+  let_down_count = let_down.size + one_if(rest.is_let_down())
+
+  if compared_count == 0 { return :too_few }
+  if let_down_count == 0 {
+    return if everyone.is_let_down() { :unclear } else { :fine }
+  }
+
+  if compared_count == 1 { return :unclear }
+  if let_down_count == compared_count { return :lodge }
+  if let_down_count == 1 and let_down is [only] and stands_out(only.tally, everyone) {
+    return :oversold(only)
+  }
+
+  :mixed
+}
+
+fn one_if(condition: Bool) -> Int {
+  if condition { 1 } else { 0 }
+}
+
+// Without this, an agent at −0.5 would be accused while all the others stood at −0.4.
+fn stands_out(part: Tally, everyone: Tally) -> Bool {
+  own_gap = part.gap() else return false
+  others_gap = everyone.without(part).gap() else return false
+  own_gap <= others_gap - half_a_point
+}
+
+pub fn total(groups: [Group], unlisted: Tally) -> Tally {
+  unlisted.plus(Tally {
+    pairs: groups.sum(group => group.tally.pairs),
+    expected: groups.sum(group => group.tally.expected),
+    found: groups.sum(group => group.tally.found),
+  })
+}
+
+fn the_rest(groups: [Group], unlisted: Tally) -> Tally {
+  total(groups.filter(group => not group.tally.has_enough()), unlisted)
+}
