@@ -11,11 +11,12 @@ pub type Seller = agent(Text) | unlisted(AgentName) | direct
 
 // The gaps put every unlisted agent's guests together, under this id.
 pub const unlisted_id = "unlisted"
+pub const direct_id = "direct"
 
 pub fn Seller.group_id(self) -> Text {
   match self {
     :agent(id) => id
     :unlisted(_) => unlisted_id
-    :direct => "direct"
+    :direct => direct_id
   }
 }

@@ -15,12 +15,14 @@ h1 { font-size: 1.9rem }
 h2 { font: 600 1.35rem/1.25 var(--font-heading) }
 .brand { font-family: var(--font-heading); font-size: 1.1rem }
 .for-guest { max-width: 52rem }
+.for-guest form:not(.short) { max-width: none }
 .short { max-width: 28rem }
 .two-lines { display: grid }
 .two-lines small { color: var(--muted-foreground) }
 .row-actions { flex-wrap: nowrap; justify-content: end }
 .back { display: inline-flex; align-items: center; gap: 0.3rem; width: fit-content; text-decoration: none }
 .back + * { margin-top: 0.5rem }
+.verdict { align-self: start; margin: 0 }
 .fine-print { flex-wrap: nowrap; font-size: 0.9rem }
 .fine-print svg { flex: none }
 

@@ -2,9 +2,9 @@
 import calls { Edit }
 import unicode
 import server/backend { Staff, Tx }
-import ../share/sellers { AgentName, Seller }
+import ../share/sellers { AgentName }
 import ./access
-import ./state { Agent, State }
+import ./state { Agent, State, Trip }
 
 pub data ListedAgent { key id: Text, name: AgentName, is_offered: Bool }
 
@@ -37,7 +37,9 @@ export mutation set_offered(manager: Staff, edit db: State, id: Text, is_offered
   db.agents.put(id, Agent { ..access.agent(db, manager, id), is_offered })
 }
 
-pub fn seller_name(db: State, seller: Seller) -> Text {
+// It's empty if the guest hasn't said.
+pub fn sold_by(db: State, trip: Trip) -> Text {
+  seller = trip.seller else return ""
   match seller {
     :agent(id) => db.agents.get(id)?.name else panic("an agent is never removed")
     :unlisted(name) => "{name} (not listed)"

@@ -38,7 +38,7 @@ export query list(manager: Staff, now: Now, stage: Stage, query: Query) -> Regis
   var rows = access.trips_at(db, manager, stage).map(((id, trip)) => DeskRow {
     booking: booking(db, id, trip),
     email: database.members().get(trip.guest_id)?.name else "",
-    sold_by: sold_by(db, trip),
+    sold_by: agents.sold_by(db, trip),
   })
 
   words = query.search_words()
@@ -68,11 +68,7 @@ export query review(manager: Staff, db: State, id: Text) -> Review {
     else fail calls.not_found("That trip hasn't been reviewed yet.")
 
   name = account.name_of(db, trip.guest_id)
-  Review { name, arrives_on: trip.arrives_on, sold_by: sold_by(db, trip), comparison }
-}
-
-fn sold_by(db: State, trip: Trip) -> Text {
-  if trip.seller is some(seller) { agents.seller_name(db, seller) } else { "" }
+  Review { name, arrives_on: trip.arrives_on, sold_by: agents.sold_by(db, trip), comparison }
 }
 
 // This locks and seals the guest's expectations. Today becomes the trip's date.

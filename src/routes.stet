@@ -7,6 +7,7 @@ import ./agents
 import ./desk
 import ./people
 import ./plans
+import ./report
 import ./reset
 import ./state { database }
 import ./trips
@@ -25,6 +26,7 @@ pub fn add(edit router: backend.Router) {
   desk.add_routes(edit router)
   people.add_routes(edit router)
   plans.add_routes(edit router)
+  report.add_routes(edit router)
   reset.add_routes(edit router)
   trips.add_routes(edit router)
   backend.add_sign_out(edit router, database)

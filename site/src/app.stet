@@ -6,6 +6,7 @@ import ./layout { Layout }
 import ./account_screen
 import ./agents_screen
 import ./desk_screen
+import ./gaps_screen
 import ./people_screen
 import ./reset_screens
 import ./review_screen

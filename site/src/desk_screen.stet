@@ -106,7 +106,7 @@ view Cell(row: DeskRow, field: Str, stage: Stage, today: time.Date) {
 }
 
 view ArrivalDate(date: time.Date, stage: Stage, today: time.Date) {
-  <span class="row">
+  <span class="arrival">
     <span>{locale.date(date)}</span>
     if stage is :upcoming and date == today { <span class="badge primary">"Today"</span> }
     if stage is :upcoming and date < today { <span class="badge warning">"Overdue"</span> }

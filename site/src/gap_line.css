@@ -1,4 +1,4 @@
-.gap-line, .axis { position: relative; height: 1.6rem; margin-inline: 1.4rem }
+.gap-line, .axis { position: relative; height: 1.6rem; margin-inline: var(--inset, 1.4rem) }
 .gap-line > *, .axis > * { position: absolute; top: 50%; translate: -50% -50% }
 .axis { height: 1.1rem; font-size: 0.75rem; color: var(--muted-foreground) }
 

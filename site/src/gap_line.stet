@@ -1,5 +1,6 @@
 // The drawing of a gap: a ring for what was expected, joined to a dot for what was found.
 import ../../share/answers { rating_word, ratings }
+import ../../share/tally { score_text }
 
 // Both ratings are in tenths, from 10 to 50.
 pub view GapLine(expected: Int?, found: Int?) {
@@ -30,9 +31,9 @@ pub view Axis() {
   </div>
 }
 
-pub view Legend() {
-  <p class="legend" aria-hidden="true">
-    <span><i class="expected"></i>"Expected"</span>
-    <span><i class="found"></i>"Found"</span>
+pub view Legend(expected: Int?, found: Int?) {
+  <p class="legend">
+    <span><i class="expected"></i>"Expected {score_text(expected)}"</span>
+    <span><i class="found"></i>"Found {score_text(found)}"</span>
   </p>
 }

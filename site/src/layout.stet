@@ -33,6 +33,7 @@ pub view Shell(children: view()) in Layout {
       <a class="brand" href="/"><Icon name={icons.leaf}/>"Expected and Found"</a>
       if @me.is_manager {
         <nav>
+          <NavLink section="gaps" icon={icons.chart_no_axes_gantt}>"Gaps"</NavLink>
           <NavLink section="guests" icon={icons.luggage}>"Guests"</NavLink>
           <NavLink section="agents" icon={icons.store}>"Agents"</NavLink>
           <NavLink section="people" icon={icons.users}>"People"</NavLink>

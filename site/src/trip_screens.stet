@@ -1,6 +1,8 @@
 // A guest's screens. Each trip shows the one thing that there is to do or to read at its stage.
 import locale
+import router
 import ../../share/stages { Stage }
+import ../../src/account
 import ../../src/plans { AgentChoice }
 import ../../src/trips { OwnTrip, Progress }
 import ./comparison { ComparisonCards }
@@ -10,15 +12,23 @@ import ./review_form { ReviewForm }
 
 // Shows the trip that the address names, or else the latest.
 view Home(trip: Text? = none) at "/" in Shell {
+  live me = await Server.account.me()
   live mine = await Server.trips.mine()
   live agents = await Server.plans.agent_choices()
   live shown = @mine.first_where(it => it.id == trip) else @mine.first()
+
+  // A manager has nothing here, unless they came as a guest first.
+  task go_to_gaps {
+    run while @me.is_manager and @mine.is_empty()
+
+    router.replace("/gaps")
+  }
 
   <title>"Your trip"</title>
   if @shown is some(shown) {
     <TripView trip={shown} agents={@agents} key={shown.id}/>
     <OtherTrips mine={@mine} shown_id={shown.id}/>
-  } else {
+  } else if not @me.is_manager {
     <Heading stage={:upcoming}/>
     <NewPlanForm agents={@agents}/>
   }

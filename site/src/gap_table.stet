@@ -1,0 +1,48 @@
+// The gap for each agent and subject. A red column points at the lodge, and a lone red cell at an
+// agent.
+import fields
+import extra/data_table
+import ../../share/answers { Subject }
+import ../../share/tally { Tally }
+import ../../src/gaps { SubjectGaps }
+import ./report_parts { GapChip, groups_of }
+
+// The table sorts by these fields.
+data Row { id: Text, name: Text, boat: Int?, rooms: Int?, food: Int?, wildlife: Int? }
+
+Row is fields.Fields
+
+fn rows_for(subjects: [SubjectGaps]) -> List<Row> {
+  sellers = Map.of(subjects.flat_map(groups_of), group => (group.id, group.name))
+  sellers.map((id, name) => Row {
+    id,
+    name,
+    boat: tally_at(subjects, :boat, id).gap(),
+    rooms: tally_at(subjects, :rooms, id).gap(),
+    food: tally_at(subjects, :food, id).gap(),
+    wildlife: tally_at(subjects, :wildlife, id).gap(),
+  })
+}
+
+fn tally_at(subjects: [SubjectGaps], subject: Subject, id: Str) -> Tally {
+  gaps = subjects.first_where(it => it.subject == subject) else panic("a report has every subject")
+  groups_of(gaps).first_where(group => group.id == id)?.tally else Tally {}
+}
+
+pub view GapTable(subjects: List<SubjectGaps>) {
+  live columns = [data_table.column("name", "Sold by", cell_class: "wrap")]
+    + Subject.all.map(subject => data_table.column(subject.name, subject.label))
+
+  live table = data_table.table(rows_for(subjects), row => row.id, @columns)
+
+  <data_table.Table table={@table} label="Gaps by agent" cards={false} class="gap-table">
+    view cell(row, field) {
+      if Subject.from_name(field) is some(subject) {
+        <GapChip tally={tally_at(subjects, subject, row.id)}/>
+      } else {
+        <strong>{row.name}</strong>
+      }
+    }
+  </data_table.Table>
+  if @table.page_count > 1 { <data_table.Footer table={@table}/> }
+}

@@ -1,0 +1,35 @@
+// The pieces that the reports share.
+import ../../share/periods { Period }
+import ../../share/sellers { unlisted_id }
+import ../../share/tally { Tally, gap_text, half_a_point }
+import ../../share/verdict { Group }
+import ../../src/gaps { SubjectGaps }
+
+// Every seller, and then the unlisted agents as one, if they have anything to show.
+pub fn groups_of(gaps: SubjectGaps) -> List<Group> {
+  unlisted = Group { id: unlisted_id, name: "Agents not on the list", tally: gaps.unlisted }
+  if gaps.unlisted.pairs == 0 { gaps.groups } else { gaps.groups + [unlisted] }
+}
+
+pub view PeriodPicker(edit period: Period) {
+  <select aria-label="Period" value={edit @period}>
+    for choice in Period.all key choice { <option value={choice.name}>{choice.label}</option> }
+  </select>
+}
+
+// A gap is only colored when there are enough reviews to go by.
+pub fn tone(tally: Tally) -> Literal {
+  if not tally.has_enough() { return "faint" }
+  gap = tally.gap() else 0
+  if gap <= -3 * half_a_point { return "far-worse" }
+  if tally.is_let_down() { return "worse" }
+  if gap >= half_a_point { "better" } else { "level" }
+}
+
+pub view GapChip(tally: Tally) {
+  <span class="gap-chip {tone(tally)}">
+    <b>{gap_text(tally.gap())}</b>
+    " "
+    <small>{tally.pairs.with_noun("guest", "guests")}</small>
+  </span>
+}

@@ -1,0 +1,96 @@
+import test_tabs { css }
+import server/scenarios { TestClient, becomes_true, wait }
+import ../share/answers { Answers }
+import ../share/sellers { Seller }
+import ./account { joined, signed_in }
+import ./desk { arrived_on }
+import ./main { play }
+import ./plans { Plan, plan_for, rated }
+import ./trips
+
+// Takes a new guest through a whole trip.
+pub fn stay(manager: TestClient, name: Str, seller: Seller, expected: Answers, found: Answers) {
+  guest = joined(name)
+  plan = Plan { arrives_on: lodge_date(Clock.now()), seller, expected }
+  guest.send(Server.trips.review(arrived_on(guest, manager, plan), found))
+}
+
+// The food disappoints everyone, and the wildlife only Otter's guests. Few rate the rooms twice.
+pub fn fill_lodge(manager: TestClient) {
+  otter = Seller.agent(manager.send(Server.agents.add("Otter Tours")))
+  heron = Seller.agent(manager.send(Server.agents.add("Heron Travel")))
+  var hopes = rated(3, 4, 4, 5), found = rated(3, 2, 3, 2)
+  (hopes.wildlife.note, found.wildlife.note) = ("Jaguars", "One frog")
+  stay(manager, "ann", otter, hopes, found)
+  stay(manager, "bo", otter, rated(3, 0, 4, 5), rated(4, 1, 2, 3))
+  stay(manager, "cy", otter, rated(2, 5, 4, 4), rated(4, 0, 3, 4))
+  stay(manager, "di", heron, rated(3, 0, 4, 3), rated(3, 0, 3, 3))
+  stay(manager, "ed", heron, rated(4, 0, 3, 3), rated(4, 0, 3, 4))
+  stay(manager, "flo", heron, rated(3, 0, 5, 3), rated(2, 0, 4, 3))
+  stay(manager, "gus", :unlisted("Ibis"), rated(0, 3, 4, 0), rated(1, 3, 1, 5))
+
+  // Hal hasn't sent a review, so counts for nothing.
+  _ = arrived_on(joined("hal"), manager, plan_for(rated(5, 5, 5, 5), otter))
+}
+
+test "the manager sees each subject's gap, and what it suggests" with scenarios, test_tabs {
+  play(() => {
+    manager = signed_in("admin")
+    fill_lodge(manager)
+    tab = manager.open_tab("/")
+    expect tab.address() == "/gaps" and tab.has_text(css("main > header"), "from 7 reviews.")
+    expect tab.texts(css("article .gap")) == ["+0.3", "−1.0", "−1.3", "−0.7"]
+    expect tab.texts(css("[data-subject=food] .legend span")) == ["Expected 4.0", "Found 2.7"]
+    expect tab.attribute(css("[data-subject=food] .gap-line .span"), "style")
+      == "left: 42.5%; width: 32.5%;"
+    expect tab.texts(css(".verdict"))
+      == ["Lives up to it", "Too few reviews", "Work at the lodge", "Likely oversold"]
+    expect tab.texts(css("[data-subject=wildlife] .finding")) == [
+      "Only guests of Otter Tours are let down. They expected 4.7, where other guests expected 3.0.",
+    ]
+  })
+}
+
+test "the manager sees each agent's gaps, and can sort by a subject" with scenarios, test_tabs {
+  play(() => {
+    manager = signed_in("admin")
+    fill_lodge(manager)
+    tab = manager.open_tab("/gaps")
+    expect tab.texts(css("td strong")) == ["Heron Travel", "Otter Tours", "Agents not on the list"]
+    expect tab.texts(css("td b")).chunks(4).map(row => row.join(" "))
+      == ["−0.3 – −0.7 +0.3", "+1.0 −2.0 −1.3 −1.7", "– 0.0 −3.0 –"]
+    expect tab.texts(css("td small"))[4..8] == ["3 guests", "1 guest", "3 guests", "3 guests"]
+    expect tab.texts(css("td .worse b, td .far-worse b")) == ["−0.7", "−1.3", "−1.7"]
+    tab.click(css("th button", text: "Food"))
+    expect tab.texts(css("td strong")) == ["Agents not on the list", "Otter Tours", "Heron Travel"]
+  })
+}
+
+test "an open report follows new reviews, and a period leaves out old ones"
+    with scenarios, test_tabs {
+  play(() => {
+    manager = signed_in("admin")
+    tab = manager.open_tab("/gaps")
+    expect tab.is_visible("No reviews in this period")
+    stay(manager, "ann", :direct, rated(3, 3, 3, 3), rated(1, 1, 1, 1))
+    expect becomes_true(15s, () => tab.texts(css("article .gap")).first() == "−2.0")
+    tab.close()
+
+    wait(29 * 24h)
+    expect signed_in("admin").send(Server.report.overview(:month)).review_count == 1
+    wait(24h)
+    stay(signed_in("admin"), "bo", :direct, rated(3, 3, 3, 3), rated(4, 4, 4, 4))
+    later = signed_in("admin").open_tab("/gaps")
+    expect later.texts(css("article .gap"))[0] == "−0.5"
+    later.type("Period", "Last 30 days")
+    expect later.texts(css("article .gap"))[0] == "+1.0"
+  })
+}
+
+test "a guest can't see the gaps" with scenarios, test_tabs {
+  play(() => {
+    ann = joined("ann")
+    expect ann.send(Server.report.overview(:ever)) fails e and e.kind is :forbidden
+    expect ann.open_tab("/gaps").is_visible("You don't have permission to do that.")
+  })
+}
