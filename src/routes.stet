@@ -10,6 +10,7 @@ import ./plans
 import ./report
 import ./reset
 import ./state { database }
+import ./subject_report
 import ./trips
 
 // To keep one user from filling the server, add `calls_per_tenant` (`stet doc OVERLOAD`).
@@ -28,6 +29,7 @@ pub fn add(edit router: backend.Router) {
   plans.add_routes(edit router)
   report.add_routes(edit router)
   reset.add_routes(edit router)
+  subject_report.add_routes(edit router)
   trips.add_routes(edit router)
   backend.add_sign_out(edit router, database)
   router.background(() => account_mail.send_codes(database))

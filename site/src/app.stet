@@ -11,6 +11,7 @@ import ./people_screen
 import ./reset_screens
 import ./review_screen
 import ./sign_in { SignInForm }
+import ./subject_screen
 import ./trip_screens
 
 const config = site.Config {}

@@ -3,7 +3,8 @@
 import fields
 import extra/data_table
 import ../../share/answers { Subject }
-import ../../share/tally { Tally }
+import ../../share/periods { Period }
+import ../../share/tally { Tally, gap_text }
 import ../../src/gaps { SubjectGaps }
 import ./report_parts { GapChip, groups_of }
 
@@ -29,7 +30,7 @@ fn tally_at(subjects: [SubjectGaps], subject: Subject, id: Str) -> Tally {
   groups_of(gaps).first_where(group => group.id == id)?.tally else Tally {}
 }
 
-pub view GapTable(subjects: List<SubjectGaps>) {
+pub view GapTable(subjects: List<SubjectGaps>, period: Period) {
   live columns = [data_table.column("name", "Sold by", cell_class: "wrap")]
     + Subject.all.map(subject => data_table.column(subject.name, subject.label))
 
@@ -38,7 +39,13 @@ pub view GapTable(subjects: List<SubjectGaps>) {
   <data_table.Table table={@table} label="Gaps by agent" cards={false} class="gap-table">
     view cell(row, field) {
       if Subject.from_name(field) is some(subject) {
-        <GapChip tally={tally_at(subjects, subject, row.id)}/>
+        tally = tally_at(subjects, subject, row.id)
+        <a
+          href="/gaps/{subject.name}?period={period.name}&seller={row.id}"
+          aria-label="{row.name}, {subject.label}: {gap_text(tally.gap())}"
+        >
+          <GapChip tally={tally}/>
+        </a>
       } else {
         <strong>{row.name}</strong>
       }

@@ -10,5 +10,10 @@ article h2 { flex: 1; font-size: 1.2rem; white-space: nowrap }
 .faint { color: var(--muted-foreground) }
 .finding { font-size: 0.93rem; overflow-wrap: anywhere }
 
+/* The link covers its card. */
+article > a { margin-top: auto; font-size: 0.9rem }
+article > a::after { content: ""; position: absolute; inset: 0 }
+article:hover { border-color: var(--primary) }
+
 @media (max-width: 70rem) { .subject-cards { grid-template-columns: repeat(2, minmax(0, 1fr)) } }
 @media (max-width: 36rem) { .subject-cards { grid-template-columns: minmax(0, 1fr) } }

@@ -29,14 +29,14 @@ view GapsScreen(edit period: Period = :year) at "/gaps" in Shell {
     <NoReviews/>
   } else {
     <div class="subject-cards">
-      for gaps in @overview.subjects { <SubjectCard gaps={gaps}/> }
+      for gaps in @overview.subjects { <SubjectCard gaps={gaps} period={@period}/> }
     </div>
     <section>
       <hgroup>
         <h2>"By agent"</h2>
         <p>"A red column suggests work at the lodge. A lone red cell suggests overselling."</p>
       </hgroup>
-      <GapTable subjects={@overview.subjects}/>
+      <GapTable subjects={@overview.subjects} period={@period}/>
       <p class="muted fine-print">
         "Ratings go from 1 to 5. A gap counts only the guests who rated that subject both times. It turns red at −0.5, once there are {enough_pairs} of them. Each figure is rounded by itself."
       </p>
@@ -44,7 +44,7 @@ view GapsScreen(edit period: Period = :year) at "/gaps" in Shell {
   }
 }
 
-view SubjectCard(gaps: SubjectGaps) {
+view SubjectCard(gaps: SubjectGaps, period: Period) {
   live everyone = gaps.everyone
 
   <article class="card" data-subject={gaps.subject.name}>
@@ -59,6 +59,7 @@ view SubjectCard(gaps: SubjectGaps) {
     </div>
     <VerdictBadge verdict={gaps.verdict}/>
     <p class="finding">{explanation(gaps)}</p>
+    <a href="/gaps/{gaps.subject.name}?period={period.name}">"More on {gaps.subject.noun}"</a>
   </article>
 }
 

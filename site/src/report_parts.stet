@@ -11,8 +11,8 @@ pub fn groups_of(gaps: SubjectGaps) -> List<Group> {
   if gaps.unlisted.pairs == 0 { gaps.groups } else { gaps.groups + [unlisted] }
 }
 
-pub view PeriodPicker(edit period: Period) {
-  <select aria-label="Period" value={edit @period}>
+pub view PeriodPicker(edit period: Period, ...select) {
+  <select aria-label="Period" value={edit @period} ...>
     for choice in Period.all key choice { <option value={choice.name}>{choice.label}</option> }
   </select>
 }

@@ -1,0 +1,19 @@
+.months { display: flex; margin: 0; padding: 0; list-style: none; font-size: 0.8rem; text-align: center }
+.months li { display: grid; flex: 1; min-width: 0; max-width: 6rem; margin: 0 }
+small, .name { color: var(--muted-foreground) }
+
+.plot {
+  position: relative;
+  height: 10rem;
+  margin-bottom: 0.4rem;
+  background: linear-gradient(var(--input) 0 0) center / 100% 1px no-repeat;
+  print-color-adjust: exact;
+}
+
+.bar { position: absolute; inset: auto 18% 50%; min-height: 2px; border-radius: 4px 4px 0 0; background: var(--input) }
+.bar.down { inset: 50% 18% auto; border-radius: 0 0 4px 4px }
+.better { background: var(--better) }
+.worse, .far-worse { background: var(--worse) }
+.faint { background: var(--border) }
+
+@media (max-width: 36rem) { .months { font-size: 0.68rem } }

@@ -1,0 +1,64 @@
+import test_tabs { css }
+import server/scenarios { wait }
+import ./account { signed_in }
+import ./main { play }
+import ./plans { rated }
+import ./report { fill_lodge, stay }
+
+test "a red cell leads to what that agent's guests were promised" with scenarios, test_tabs {
+  play(() => {
+    manager = signed_in("admin")
+    fill_lodge(manager)
+    tab = manager.open_tab("/gaps")
+    tab.click("Otter Tours, Wildlife: −1.7")
+    expect tab.texts(css(".seller strong")) == ["All guests", "Otter Tours", "Heron Travel"]
+    expect tab.texts(css(".seller b")) == ["−0.7", "−1.7", "+0.3"]
+    expect tab.texts(css("[aria-pressed=true] .legend span")) == ["Expected 4.7", "Found 3.0"]
+    expect tab.texts(css(".months b")) == ["−1.7"]
+    expect tab.texts(css(".remarks .note")) == ["“Jaguars”", "“One frog”"]
+    expect tab.texts(css(".remarks .badge")) == ["3 worse"]
+
+    tab.click(css(".seller", showing: "Heron Travel"))
+    expect tab.texts(css(".months b")) == ["+0.3"]
+    expect tab.is_visible("Nobody has written about this.")
+  })
+}
+
+test "each month has its own guests' gap, and a quiet month keeps its place"
+    with scenarios, test_tabs {
+  play(() => {
+    stay(signed_in("admin"), "ann", :direct, rated(3, 3, 5, 3), rated(3, 3, 3, 3))
+    wait(61 * 24h)
+    stay(signed_in("admin"), "bo", :direct, rated(3, 3, 3, 3), rated(3, 3, 4, 3))
+    stay(signed_in("admin"), "cy", :direct, rated(3, 3, 0, 3), rated(3, 3, 1, 3))
+    tab = signed_in("admin").open_tab("/gaps/food")
+    expect tab.texts(css(".months .name")) == ["Mar", "Apr", "May"]
+    expect tab.texts(css(".months b")) == ["−2.0", "–", "+1.0"]
+    expect tab.attribute(css(".bar.down"), "style") == "height: 50%;"
+    expect tab.attribute(css(".bar:not(.down)"), "style") == "height: 25%;"
+  })
+}
+
+test "remarks come newest first, a page at a time" with scenarios, test_tabs {
+  play(() => {
+    manager = signed_in("admin")
+    var found = rated(3, 3, 3, 3)
+    for number in 1..=13 {
+      found.food.note = "{number}"
+      stay(manager, "guest{number}", :direct, rated(3, 3, 3, 3), found)
+    }
+
+    tab = manager.open_tab("/gaps/food")
+    expect tab.count(css(".note")) == 12 and tab.texts(css(".note"))[0] == "“13”"
+    tab.click("Older")
+    expect tab.texts(css(".note")) == ["“1”"] and not tab.is_visible("Older")
+    expect manager.send(Server.subject_report.read(:food, :ever, none, 999)).remarks.is_empty()
+  })
+}
+
+test "a subject with no reviews has an empty report" with scenarios, test_tabs {
+  play(() => {
+    tab = signed_in("admin").open_tab("/gaps/boat")
+    expect tab.is_visible("Too few reviews") and tab.count(css(".months")) == 0
+  })
+}
