@@ -38,6 +38,10 @@ pub fn trips_at(db: State, _manager: Staff, stage: Stage) -> List<(Text, Trip)> 
   db.trips.all_with_key(it => it.stage, stage.name).to_list()
 }
 
+pub fn unlisted_trips(db: State, _manager: Staff) -> List<(Text, Trip)> {
+  db.trips.all_by(it => it.unlisted_name).to_list()
+}
+
 pub fn count_at(db: State, _manager: Staff, stage: Stage) -> Int {
   db.trips.count_by(it => it.stage, stage.name)
 }

@@ -9,6 +9,7 @@ import ./people { invited }
 import ./plans { plan_for, rated }
 import ./agents
 import ./trips
+import ./unlisted
 
 // This fails if a user can see or change what's another's, or use what's only for staff. It finds
 // each export by itself, and the list says what's meant to be shared.
@@ -35,6 +36,7 @@ test "only a manager can tell what a guest's email address is" with scenarios {
     )
 
     _ = bo.send(Server.plans.start(plan_for(rated(3, 3, 3, 3))))
+    _ = bo.post_call(Server.unlisted.assign("Ibis", none))
   })
 }
 
@@ -59,6 +61,8 @@ test "nothing tells anyone, even its guest, what an arrived trip's expectations 
     arrive(admin, id)
     _ = phone.post_call(Server.plans.revise(id, Edit.of(one, other)))
     bo.send(Server.trips.review(arrived_on(bo, admin, one), rated(3, 3, 3, 3)))
+    _ = bo.send(Server.plans.start(plan_for(rated(3, 3, 3, 3), :unlisted("Ibis"))))
+    admin.send(Server.unlisted.assign("Ibis", none))
   })
 }
 
@@ -89,7 +93,7 @@ fn set_up_users(name: Str) -> Customer {
     staff: [copy admin, copy clerk],  // They may see every user's data.
     staff_only: [
       "/_calls/people/*", "/_calls/agents/*", "/_calls/desk/*", "/_calls/report/*",
-      "/_calls/subject_report/*",
+      "/_calls/unlisted/*", "/_calls/subject_report/*",
     ],
     refused: [(signed_out, "/_calls/account/me"), (clerk, only_for_admins)],
     leavers: [(leaver, admin.new_call(Server.people.set_disabled(leaver_id, true)))],

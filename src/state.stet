@@ -36,6 +36,7 @@ pub data TripIndexes {
   guest: store.Index<Text>,
   stage: store.Index<Text>,
   upcoming_guest: store.Index<Text>,
+  unlisted_name: store.Index<Text>,
 }
 
 pub TripIndexes is store.Indexes<Text, Trip> {
@@ -43,6 +44,7 @@ pub TripIndexes is store.Indexes<Text, Trip> {
     @guest.add(trip.guest_id)
     @stage.add(trip.stage.name)
     if trip.stage is :upcoming { @upcoming_guest.add_unique(trip.guest_id) }
+    if trip.seller is some(:unlisted(name)) { @unlisted_name.add(unicode.name_key(name)) }
   }
 }
 

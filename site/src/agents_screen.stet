@@ -2,9 +2,12 @@
 import editing { Draft }
 import ../../src/agents { ListedAgent }
 import ./layout { Shell }
+import ./unlisted_names { UnlistedNames }
+import ../../src/unlisted
 
 view AgentsScreen() at "/agents" in Shell {
   live listed = await Server.agents.list()
+  live typed_names = await Server.unlisted.list()
 
   <title>"Agents"</title>
   <header>
@@ -17,10 +20,11 @@ view AgentsScreen() at "/agents" in Shell {
   if @listed.is_empty() {
     <p class="empty">"No agents yet. Add each one who sells trips to the lodge."</p>
   } else {
-    <ul class="list card">
+    <ul class="list agents">
       for agent in @listed { <AgentRow agent={agent}/> }
     </ul>
   }
+  if not @typed_names.is_empty() { <UnlistedNames names={@typed_names} agents={@listed}/> }
 }
 
 view NewAgentForm() {

@@ -1,0 +1,1 @@
+.agents label { flex: none; width: auto }

@@ -1,0 +1,44 @@
+import test_tabs { css }
+import server/scenarios
+import ./account { joined, signed_in }
+import ./main { play }
+import ./plans { own_plan, plan_for, rated }
+import ./report { stay }
+
+test "a manager says who typed names are, and the gaps follow" with scenarios, test_tabs {
+  play(() => {
+    (manager, di) = (signed_in("admin"), joined("di"))
+    otter = manager.send(Server.agents.add("Otter Tours"))
+    stay(manager, "ann", :unlisted("Ibis"), rated(3, 3, 3, 3), rated(1, 1, 1, 1))
+    stay(manager, "bo", :unlisted("IBIS "), rated(3, 3, 3, 3), rated(2, 2, 2, 2))
+    stay(manager, "cy", :unlisted("Oter"), rated(3, 3, 3, 3), rated(4, 4, 4, 4))
+    _ = di.send(Server.plans.start(plan_for(rated(3, 3, 3, 3), :unlisted("oter"))))
+
+    tab = manager.open_tab("/agents")
+    expect tab.texts(css(".typed-name")) == ["“Ibis”", "“Oter”"]
+    tab.click("Assign Ibis")
+    expect tab.has_text(css("dialog"), "Count 2 trips for Ibis?")
+    tab.click("Yes")
+    tab.type("Who is Oter?", "Otter Tours")
+    tab.click("Assign Oter")
+    tab.click("Yes")
+    expect tab.count(css(".typed-name")) == 0
+    expect own_plan(di)?.seller == some(:agent(otter))
+
+    groups = manager.send(Server.report.overview(:ever)).subjects[0].groups
+    expect groups.map(group => "{group.name} {group.tally.gap() else 0}")
+      == ["Ibis -15", "Otter Tours 10"]
+  })
+}
+
+test "a name is assigned once, to an agent who exists, and only by a manager" with scenarios {
+  play(() => {
+    (manager, ann) = (signed_in("admin"), joined("ann"))
+    _ = ann.send(Server.plans.start(plan_for(rated(3, 3, 3, 3), :unlisted("Ibis"))))
+    expect ann.send(Server.unlisted.assign("Ibis", none)) fails e and e.kind is :forbidden
+    expect manager.send(Server.unlisted.assign("Ibis", "made-up")) fails e and e.kind is :not_found
+    manager.send(Server.unlisted.assign("Ibis", none))
+    expect manager.send(Server.unlisted.assign("Ibis", none)) fails e
+      and e.message == "“Ibis” has already been dealt with."
+  })
+}
