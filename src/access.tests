@@ -92,8 +92,8 @@ fn set_up_users(name: Str) -> Customer {
     people: [user],
     staff: [copy admin, copy clerk],  // They may see every user's data.
     staff_only: [
-      "/_calls/people/*", "/_calls/agents/*", "/_calls/desk/*", "/_calls/report/*",
-      "/_calls/unlisted/*", "/_calls/subject_report/*",
+      "/_calls/people/*", "/_calls/agents/*", "/_calls/desk/*", "/_calls/outreach/*",
+      "/_calls/report/*", "/_calls/unlisted/*", "/_calls/subject_report/*",
     ],
     refused: [(signed_out, "/_calls/account/me"), (clerk, only_for_admins)],
     leavers: [(leaver, admin.new_call(Server.people.set_disabled(leaver_id, true)))],

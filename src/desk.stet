@@ -17,7 +17,7 @@ import ./state { database, State, Trip }
 // A trip as a manager saw it when they chose to mark or remove it.
 pub data Booking { key id: Text, name: Text, arrives_on: time.Date, has_expectations: Bool }
 
-pub data DeskRow { booking: Booking, email: Text, sold_by: Text }
+pub data DeskRow { booking: Booking, email: Text, sold_by: Text, mailed_on: time.Date? }
 
 pub DeskRow is fields.Fields
 
@@ -39,6 +39,7 @@ export query list(manager: Staff, now: Now, stage: Stage, query: Query) -> Regis
     booking: booking(db, id, trip),
     email: database.members().get(trip.guest_id)?.name else "",
     sold_by: agents.sold_by(db, trip),
+    mailed_on: trip.mailed_on,
   })
 
   words = query.search_words()
@@ -74,7 +75,8 @@ export query review(manager: Staff, db: State, id: Text) -> Review {
 // This locks and seals the guest's expectations. Today becomes the trip's date.
 export mutation mark_arrived(manager: Staff, edit db: State, edit tx: Tx, seen: Seen<Booking>) {
   trip = upcoming_as_seen(db, manager, seen)
-  db.trips.put(seen.value.id, Trip { ..trip, stage: :arrived, arrives_on: lodge_date(tx.now) })
+  arrived = Trip { ..trip, stage: :arrived, arrives_on: lodge_date(tx.now), mailed_on: none }
+  db.trips.put(seen.value.id, arrived)
 }
 
 // For a guest who isn't coming after all.

@@ -5,8 +5,10 @@ import ./account
 import ./account_mail
 import ./agents
 import ./desk
+import ./outreach
 import ./people
 import ./plans
+import ./reminder_mail
 import ./report
 import ./reset
 import ./state { database }
@@ -26,6 +28,7 @@ pub fn add(edit router: backend.Router) {
   account.add_routes(edit router)
   agents.add_routes(edit router)
   desk.add_routes(edit router)
+  outreach.add_routes(edit router)
   people.add_routes(edit router)
   plans.add_routes(edit router)
   report.add_routes(edit router)
@@ -36,6 +39,7 @@ pub fn add(edit router: backend.Router) {
   backend.add_sign_out(edit router, database)
   router.background(() => account_mail.send_codes(database))
   router.background(() => account_mail.send_links(database))
+  router.background(() => reminder_mail.send_queued())
 }
 
 // Says who sent each request.

@@ -30,6 +30,7 @@ pub data Trip {
   arrives_on: time.Date,
   seller: Seller? = none,
   stage: Stage = :upcoming,
+  mailed_on: time.Date? = none,  // when the guest was last asked to answer, at this stage
 }
 
 pub data TripIndexes {
@@ -177,6 +178,15 @@ fn State.is_guest_of(self, trip_id: Str, user_id: Str) -> Bool {
 // Returns that trip's id. A guest has at most one.
 pub fn State.upcoming_trip_of(self, guest_id: Str) -> Text? {
   @trips.find(it => it.upcoming_guest, guest_id)?.0
+}
+
+// Whether the guest has yet to give the answers that their trip's stage asks for.
+pub fn State.awaits_answers(self, trip_id: Str) -> Bool {
+  match @trips.get(trip_id)?.stage {
+    some(:upcoming) => not @expectations.has(trip_id)
+    some(:arrived) => true
+    else => false
+  }
 }
 
 pub fn State.remove_trip(edit self, id: Str) {

@@ -7,13 +7,19 @@ import widgets/dialog
 import widgets/menus
 import widgets/toasts
 import ../../share/stages { Stage }
-import ../../src/desk { Booking }
+import ../../src/desk { Booking, DeskRow }
+import ../../src/outreach
 
-pub view Actions(booking: Booking, stage: Stage, today: time.Date) {
+pub view Actions(row: DeskRow, stage: Stage, today: time.Date) {
+  booking = row.booking
+
   <div class="row row-actions">
     match stage {
-      :upcoming => <UpcomingActions booking={booking} today={today}/>
-      :arrived => {}
+      :upcoming => {
+        if not booking.has_expectations { <Remind row={row} today={today}/> }
+        <UpcomingActions booking={booking} today={today}/>
+      }
+      :arrived => <Remind row={row} today={today}/>
       :reviewed => <a
         class="row-link"
         href="/guests/{booking.id}"
@@ -23,6 +29,21 @@ pub view Actions(booking: Booking, stage: Stage, today: time.Date) {
       </a>
     }
   </div>
+}
+
+view Remind(row: DeskRow, today: time.Date) {
+  if row.mailed_on is some(day) {
+    <small class="muted">"Emailed {locale.relative_date(day, today)}"</small>
+  }
+  if row.mailed_on != today {
+    <button
+      class="small"
+      aria-label="Remind {row.booking.name}"
+      on.click={await Server.outreach.remind(row.booking.id)}
+    >
+      "Remind"
+    </button>
+  }
 }
 
 view UpcomingActions(booking: Booking, today: time.Date) {

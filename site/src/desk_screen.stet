@@ -5,6 +5,7 @@ import extra/data_table { DataTable, Query }
 import widgets/tabs
 import ../../share/stages { Stage }
 import ../../src/desk { Counts, DeskRow }
+import ./add_guest { AddGuestDialog }
 import ./desk_actions { Actions }
 import ./layout { Shell }
 
@@ -15,7 +16,7 @@ table tab_label(stage: Stage) -> Str {
 }
 
 table empty_message(stage: Stage) -> Str {
-  :upcoming => "Nobody is expected. Guests appear here once they've joined and given their date."
+  :upcoming => "Nobody is expected. Add a guest, or send them this site's address."
   :arrived  => "No reviews are outstanding."
   :reviewed => "Nobody has sent a review yet."
 }
@@ -43,6 +44,7 @@ view DeskScreen(
     page_size: @page_size,
   })
 
+  var is_adding = false
   live query = Query { search: @search, sort: @sort, page: @page, page_size: @page_size }
   live columns = [
     data_table.column("name", "Guest"),
@@ -52,7 +54,7 @@ view DeskScreen(
     ),
     data_table.column("sold_by", "Sold by"),
     data_table.column("expectations", "Expectations", sortable: false),
-    data_table.actions_column("Actions", width: 200),
+    data_table.actions_column("Actions", width: 290),
   ]
 
   live table = data_table.table(
@@ -72,7 +74,9 @@ view DeskScreen(
       <h1>"Guests"</h1>
       <p>"Marking a guest as arrived locks their expectations, and opens their review."</p>
     </hgroup>
+    <button class="primary" on.click={@is_adding = true}>"Add a guest"</button>
   </header>
+  if @is_adding { <AddGuestDialog on.close={@is_adding = false}/> }
   <tabs.Tabs
     id="stages"
     aria-label="Stages"
@@ -101,7 +105,7 @@ view Cell(row: DeskRow, field: Str, stage: Stage, today: time.Date) {
     "arrives_on" => <ArrivalDate date={@booking.arrives_on} stage={stage} today={today}/>
     "sold_by" => <span class="sold-by">{row.sold_by}</span>
     "expectations" => <ExpectationsStatus is_given={@booking.has_expectations} stage={stage}/>
-    else => <Actions booking={@booking} stage={stage} today={today}/>
+    else => <Actions row={row} stage={stage} today={today}/>
   }
 }
 
