@@ -2,6 +2,7 @@ import calls { Edit }
 import server/access_test { Customer }
 import server/scenarios { anonymous, as_user }
 import server/two_worlds
+import ../share/answers { Subject }
 import ./account { joined, signed_in }
 import ./desk { arrive, arrived_on }
 import ./main { play }
@@ -10,6 +11,7 @@ import ./plans { plan_for, rated }
 import ./agents
 import ./trips
 import ./unlisted
+import ./subject_report
 
 // This fails if a user can see or change what's another's, or use what's only for staff. It finds
 // each export by itself, and the list says what's meant to be shared.
@@ -63,8 +65,16 @@ test "nothing tells anyone, even its guest, what an arrived trip's expectations 
     bo.send(Server.trips.review(arrived_on(bo, admin, one), rated(3, 3, 3, 3)))
     _ = bo.send(Server.plans.start(plan_for(rated(3, 3, 3, 3), :unlisted("Ibis"))))
     admin.send(Server.unlisted.assign("Ibis", none))
+    for subject in Subject.all {
+      _ = admin.send(Server.subject_report.read(subject, :ever, none, 0))
+    }
   })
 }
+
+const only_for_managers: List<Text> = [
+  "/_calls/agents/*", "/_calls/desk/*", "/_calls/outreach/*", "/_calls/people/*",
+  "/_calls/report/*", "/_calls/subject_report/*", "/_calls/unlisted/*", "/reviews.csv",
+]
 
 // List what a lower role may use after `except`, so that a route that's added later is refused too.
 const only_for_admins = """
@@ -91,10 +101,7 @@ fn set_up_users(name: Str) -> Customer {
   Customer {
     people: [user],
     staff: [copy admin, copy clerk],  // They may see every user's data.
-    staff_only: [
-      "/_calls/people/*", "/_calls/agents/*", "/_calls/desk/*", "/_calls/outreach/*",
-      "/_calls/report/*", "/_calls/unlisted/*", "/_calls/subject_report/*",
-    ],
+    staff_only: only_for_managers,
     refused: [(signed_out, "/_calls/account/me"), (clerk, only_for_admins)],
     leavers: [(leaver, admin.new_call(Server.people.set_disabled(leaver_id, true)))],
   }

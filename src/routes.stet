@@ -11,6 +11,7 @@ import ./plans
 import ./reminder_mail
 import ./report
 import ./reset
+import ./spreadsheet
 import ./state { database }
 import ./subject_report
 import ./trips
@@ -36,6 +37,7 @@ pub fn add(edit router: backend.Router) {
   subject_report.add_routes(edit router)
   trips.add_routes(edit router)
   unlisted.add_routes(edit router)
+  spreadsheet.add_download(edit router)
   backend.add_sign_out(edit router, database)
   router.background(() => account_mail.send_codes(database))
   router.background(() => account_mail.send_links(database))

@@ -23,7 +23,12 @@ view GapsScreen(edit period: Period = :year) at "/gaps" in Shell {
         "{@overview.review_count.with_noun("review", "reviews")}."
       </p>
     </hgroup>
-    <div class="row"><PeriodPicker period={edit @period}/></div>
+    <div class="row">
+      <PeriodPicker period={edit @period}/>
+      <a class="button" href="/reviews.csv" download="">
+        <Icon name={icons.download}/>"All reviews"
+      </a>
+    </div>
   </header>
   if @overview.review_count == 0 {
     <NoReviews/>

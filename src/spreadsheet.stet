@@ -1,0 +1,53 @@
+// Every review as a CSV file, for managers who want to ask their own questions.
+import csv
+import server/backend { Staff }
+import server/http { Request }
+import server/sheets
+import server/verbs { Verbs }
+import ../share/answers { Subject }
+import ./gaps { Response }
+import ./report
+import ./state { database }
+
+pub fn add_download(edit router: backend.Router) {
+  router.read("GET /reviews.csv", (manager: Staff, request: Request) => {
+    now = Clock.now()
+    database.read(request, db => {
+      sheets.download("reviews.csv", sheet_of(report.responses_in(db, manager, :ever, now)))
+    })
+  })
+}
+
+// There's a row for each subject of each trip. A gap is blank unless both ratings are there.
+fn sheet_of(responses: [Response]) -> csv.Writer {
+  var sheet = csv.Writer.for_people(',')
+  sheet.write_row([
+    "Guest", "Arrived", "Sold by", "Subject", "Expected", "Found", "Gap", "Note before",
+    "Note after",
+  ])
+  for response in responses {
+    for subject in Subject.all { sheet.write_row(row_for(response, subject)) }
+  }
+
+  sheet
+}
+
+fn row_for(response: Response, subject: Subject) -> List<Text> {
+  expected = response.comparison.expected.about(subject)
+  found = response.comparison.found.about(subject)
+  [
+    response.guest,
+    "{response.arrived_on}",
+    response.sold_by,
+    subject.label,
+    cell(expected.rating),
+    cell(found.rating),
+    cell(response.comparison.gap(subject)),
+    expected.note,
+    found.note,
+  ]
+}
+
+fn cell(number: Int?) -> Text {
+  if number is some(value) { "{value}" } else { "" }
+}
