@@ -15,7 +15,7 @@ h1 { font-size: 1.9rem }
 h2 { font: 600 1.35rem/1.25 var(--font-heading) }
 .brand { font-family: var(--font-heading); font-size: 1.1rem }
 .for-guest { max-width: 52rem }
-.for-guest form:not(.short) { max-width: none }
+.for-guest :is(form:not(.short), .alert) { max-width: none }
 .short { max-width: 28rem }
 .two-lines { display: grid }
 .two-lines small { color: var(--muted-foreground) }

@@ -1,1 +1,1 @@
-.agents label { flex: none; width: auto }
+.agents label { flex: none; width: auto; margin-inline-end: 1rem }

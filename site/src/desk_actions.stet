@@ -32,14 +32,14 @@ pub view Actions(row: DeskRow, stage: Stage, today: time.Date) {
 }
 
 view Remind(row: DeskRow, today: time.Date) {
-  if row.mailed_on is some(day) {
-    <small class="muted">"Emailed {locale.relative_date(day, today)}"</small>
-  }
   if row.mailed_on != today {
     <button
       class="small"
       aria-label="Remind {row.booking.name}"
-      on.click={await Server.outreach.remind(row.booking.id)}
+      on.click={
+        await Server.outreach.remind(row.booking.id)
+        toasts.show("The reminder is on its way.", kind: :success)
+      }
     >
       "Remind"
     </button>

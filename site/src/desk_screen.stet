@@ -54,7 +54,7 @@ view DeskScreen(
     ),
     data_table.column("sold_by", "Sold by"),
     data_table.column("expectations", "Expectations", sortable: false),
-    data_table.actions_column("Actions", width: 290),
+    data_table.actions_column("Actions", width: 260),
   ]
 
   live table = data_table.table(
@@ -104,7 +104,12 @@ view Cell(row: DeskRow, field: Str, stage: Stage, today: time.Date) {
     </div>
     "arrives_on" => <ArrivalDate date={@booking.arrives_on} stage={stage} today={today}/>
     "sold_by" => <span class="sold-by">{row.sold_by}</span>
-    "expectations" => <ExpectationsStatus is_given={@booking.has_expectations} stage={stage}/>
+    "expectations" => <div class="two-lines">
+      <ExpectationsStatus is_given={@booking.has_expectations} stage={stage}/>
+      if stage is not :reviewed and row.mailed_on is some(day) {
+        <small>"Emailed {locale.relative_date(day, today)}"</small>
+      }
+    </div>
     else => <Actions row={row} stage={stage} today={today}/>
   }
 }

@@ -20,6 +20,5 @@ main { align-self: center; width: min(100%, 26rem); margin-inline: auto; padding
   .words { padding: 1.75rem 1.5rem 0; font-size: 1rem }
   .words p { margin: 0 }
 .name { font-size: 1.9rem }
-  svg { height: 8.5rem }
   main { align-self: start }
 }

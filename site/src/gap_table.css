@@ -9,4 +9,6 @@ a:hover { filter: brightness(0.94) }
 @media (max-width: 36rem) {
   .gap-table { font-size: 0.85rem }
   .gap-table :global(th) { font-size: 0.75rem }
+  .gap-table :global(th button) { gap: 0; margin: 0; padding-inline: 0 }
+  .gap-table :global(th:not([aria-sort$=ending]) svg) { display: none }
 }

@@ -43,7 +43,7 @@ view GapsScreen(edit period: Period = :year) at "/gaps" in Shell {
       </hgroup>
       <GapTable subjects={@overview.subjects} period={@period}/>
       <p class="muted fine-print">
-        "Ratings go from 1 to 5. A gap counts only the guests who rated that subject both times. It turns red at −0.5, once there are {enough_pairs} of them. Each figure is rounded by itself."
+        "Ratings go from 1 to 5. A gap counts only the guests who rated that subject both times. It turns red at −0.5, once there are {enough_pairs} of them. Figures are rounded, so they may not add up exactly."
       </p>
     </section>
   }

@@ -1,6 +1,6 @@
 .months { display: flex; margin: 0; padding: 0; list-style: none; font-size: 0.8rem; text-align: center }
-.months li { display: grid; flex: 1; min-width: 0; max-width: 6rem; margin: 0 }
-small, .name { color: var(--muted-foreground) }
+.months li { display: grid; flex: 1; min-width: 0; margin: 0 }
+small, .name { font-size: inherit; color: var(--muted-foreground) }
 
 .plot {
   position: relative;
@@ -10,7 +10,7 @@ small, .name { color: var(--muted-foreground) }
   print-color-adjust: exact;
 }
 
-.bar { position: absolute; inset: auto 18% 50%; min-height: 2px; border-radius: 4px 4px 0 0; background: var(--input) }
+.bar { position: absolute; inset: auto 18% 50%; max-width: 4rem; margin-inline: auto; min-height: 2px; border-radius: 4px 4px 0 0; background: var(--input) }
 .bar.down { inset: 50% 18% auto; border-radius: 0 0 4px 4px }
 .better { background: var(--better) }
 .worse, .far-worse { background: var(--worse) }

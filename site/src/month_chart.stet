@@ -23,7 +23,12 @@ pub view MonthChart(months: List<Month>) {
         </div>
         <b>{gap_text(gap)}</b>
         <span class="name">{locale.month_name(month.first_day.month, short: true)}</span>
-        <small>{month.tally.pairs} <span class="sr-only">" guests"</span></small>
+        <small>
+          {month.tally.pairs}
+          <span class="wide-only">
+            {if month.tally.pairs == 1 { " guest" } else { " guests" }}
+          </span>
+        </small>
       </li>
     }
   </ol>

@@ -37,7 +37,9 @@ view PeopleScreen() at "/people" in Shell {
   <DataTable table={@table} label="People">
     view cell(person, field) {
       match field {
-        "name" => <div class="two-lines"><strong>{person.name}</strong><small>{person.email}</small></div>
+        "name" => <div class="two-lines">
+          <strong>{person.name}</strong><small>{person.email}</small>
+        </div>
         "status" => <Status person={person}/>
         "actions" => if person.may_change { <PersonMenu person={person} is_admin={@me.is_admin}/> }
         else => "{@table.cell_text(person, field)}"
@@ -94,7 +96,9 @@ view InviteDialog(on.close) {
           <option value="admin">"Admin"</option>
         </select>
       </label>
-      <p class="muted fine-print">"An admin also gives out roles, and can demote or disable you."</p>
+      <p class="muted fine-print">
+        "An admin also gives out roles, and can demote or disable you."
+      </p>
       <footer>
         <button class="primary">"Invite"</button>
         <button type="button" on.click={on.close()}>"Cancel"</button>

@@ -19,7 +19,8 @@ view SubjectScreen(
   edit page: u16 = 0,
 ) at "/gaps/{subject}" in Shell {
   live report = await Server.subject_report.read(subject, @period, @seller, @page)
-  live groups = groups_of(@report.gaps).sorted_by(group => group.tally.gap() else Int.max_value())
+  live groups = groups_of(@report.gaps)
+    .sorted_by(group => (not group.tally.has_enough(), group.tally.gap() else 0))
   live whose = @groups.first_where(group => group.id == @seller)?.name else "All guests"
 
   <title>"{subject.label}"</title>
