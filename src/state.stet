@@ -10,6 +10,10 @@ import ../share/answers { Answers }
 import ../share/sellers { AgentName, Seller }
 import ../share/stages { Stage }
 import ./roles { Role }
+import ./trip_rules {
+  becomes_reviewed, has_arrived, is_by_guest, is_by_manager, is_in_order, keeps_guest,
+  stays_settled,
+}
 
 // A form shows the message that follows each `where`.
 pub type UserName = Text
@@ -86,7 +90,7 @@ pub State is saved_state.Stored {
   // nothing is saved. Each `proved require` says that no change in this program breaks its rule.
   fn rules(before: State, after: State, edit tx: saved_state.Tx) {
     State { names, agents, trips, expectations, reviews } = after
-    is_manager = tx.role >= Role.manager.rank()
+    is_manager = is_by_manager(tx)
 
     only_own_name = names.all_changes(before.names, (member_id, _, _) => member_id == tx.user_id)
     tx.guard_rule("only a manager can set someone else's name", only_own_name or is_manager)
@@ -97,82 +101,48 @@ pub State is saved_state.Stored {
     )
     proved require kept_agents
 
-    only_own_trips = trips.all_changes(before.trips, (_, old_trip, new_trip) => {
-      match (old_trip?.guest_id, new_trip?.guest_id) {
-        (some(was), some(now)) => was == now and (is_manager or now == tx.user_id)
-        (some(guest_id), none) | (none, some(guest_id)) => is_manager or guest_id == tx.user_id
-        (none, none) => true
-      }
-    })
-
-    kept_own_trips =
-      tx.keeps_rule("a trip stays its guest's, and no other guest changes it", only_own_trips)
-    proved require kept_own_trips
-
-    stages_in_order = trips.all_changes(before.trips, (id, old_trip, new_trip) => {
-      match (old_trip?.stage, new_trip?.stage) {
-        (none, some(:upcoming)) | (some(:upcoming), none) => true
-        (some(:upcoming), some(:arrived)) => is_manager
-        (some(:arrived), some(:reviewed)) => reviews.has(id)
-        (old_stage, new_stage) => old_stage == new_stage
-      }
-    })
+    kept_guests = tx.keeps_rule(
+      "a trip stays its guest's, and no other guest changes it",
+      trips.all_changes(before.trips, (_, was, now) => keeps_guest(was, now, tx)),
+    )
+    proved require kept_guests
 
     kept_stages = tx.keeps_rule(
       "only a manager marks an arrival, and only a review follows it",
-      stages_in_order,
+      trips.all_changes(before.trips, (id, was, now) => is_in_order(was, now, reviews.has(id), tx)),
     )
     proved require kept_stages
 
-    trips_settled = trips.all_changes(before.trips, (_, old_trip, new_trip) => {
-      was = old_trip else return true
-      now = new_trip else return was.stage is :upcoming
-      is_matched = is_manager and was.seller is some(:unlisted(_)) and now.seller is some(:agent(_))
-      keeps_seller = now.seller == was.seller or is_matched
-      now.stage is :upcoming
-        or (keeps_seller and (was.stage is :upcoming or now.arrives_on == was.arrives_on))
-    })
-
-    kept_settled =
-      tx.keeps_rule("after arrival, a trip keeps its agent and its date", trips_settled)
+    kept_settled = tx.keeps_rule(
+      "after arrival, a trip keeps its agent and its date",
+      trips.all_changes(before.trips, (_, was, now) => stays_settled(was, now, tx)),
+    )
     proved require kept_settled
 
-    expectations_locked = expectations.all_changes(before.expectations, (id, _, _) => {
-      not before.has_arrived(id) and not after.has_arrived(id)
-    })
-
-    kept_locked = tx.keeps_rule("after arrival, expectations never change", expectations_locked)
+    kept_locked = tx.keeps_rule(
+      "after arrival, expectations never change",
+      expectations.all_changes(before.expectations, (id, _, _) => {
+        not has_arrived(before, id) and not has_arrived(after, id)
+      }),
+    )
     proved require kept_locked
 
-    own_expectations = expectations.all_changes(before.expectations, (id, _, answers) => {
-      if answers is none { not trips.has(id) } else { after.is_guest_of(id, tx.user_id) }
-    })
-
-    kept_own_expectations = tx.keeps_rule(
+    kept_own = tx.keeps_rule(
       "only its guest writes a trip's expectations, and they only go with the trip",
-      own_expectations,
+      expectations.all_changes(before.expectations, (id, _, now) => {
+        if now is none { not trips.has(id) } else { is_by_guest(after, id, tx) }
+      }),
     )
-    proved require kept_own_expectations
+    proved require kept_own
 
-    reviewed_once = reviews.all_changes(before.reviews, (id, old_review, _) => {
-      old_review is none
-        and after.is_guest_of(id, tx.user_id)
-        and before.trips.get(id)?.stage == :arrived
-        and trips.get(id)?.stage == :reviewed
-    })
-
-    kept_reviews =
-      tx.keeps_rule("only its guest reviews a trip, after arrival and for good", reviewed_once)
+    kept_reviews = tx.keeps_rule(
+      "only its guest reviews a trip, after arrival and for good",
+      reviews.all_changes(before.reviews, (id, was, _) => {
+        was is none and is_by_guest(after, id, tx) and becomes_reviewed(before, after, id)
+      }),
+    )
     proved require kept_reviews
   }
-}
-
-fn State.has_arrived(self, trip_id: Str) -> Bool {
-  @trips.get(trip_id) is some(trip) and trip.stage is not :upcoming
-}
-
-fn State.is_guest_of(self, trip_id: Str, user_id: Str) -> Bool {
-  @trips.get(trip_id) is some(trip) and trip.guest_id == user_id
 }
 
 // Returns that trip's id. A guest has at most one.
