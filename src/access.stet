@@ -84,12 +84,10 @@ pub fn expectations(db: State, user: User, trip_id: Str) -> Answers? {
 pub fn comparison(db: State, user: User, trip_id: Str) -> Comparison? {
   spec trip = db.trips.row(trip_id)
   spec is_entitled = trip?.guest_id == user.id or user.role >= 1
-  claim if result is not none { is_entitled }
-  claim if is_entitled and trip?.stage == :reviewed {
-    (result is not none) == db.reviews.has(trip_id)
-  }
+  claim (result is not none)
+    == (is_entitled and trip?.stage == :reviewed and db.reviews.has(trip_id))
 
-  if not may_read(db, user, trip_id) { return none }
+  if db.trips.get(trip_id)?.stage != :reviewed or not may_read(db, user, trip_id) { return none }
   stored = try db.reviews.get(trip_id)
   review = try stored.read(private_rows.read_as(stored.owner))
   Comparison { expected: expectations(db, user, trip_id) else Answers {}, found: review.answers }

@@ -1,5 +1,6 @@
 import calls { Edit }
 import server/access_test { Customer }
+import server/request_search
 import server/scenarios { anonymous, as_user }
 import server/two_worlds
 import ../share/answers { Subject }
@@ -76,6 +77,12 @@ const only_for_managers: List<Text> = [
   "/_calls/report/*", "/_calls/subject_report/*", "/_calls/unlisted/*", "/reviews.csv",
 ]
 
+// This sends thousands of made-up requests, and fails on a broken rule, a panic or a 500.
+test "no request breaks a rule" (seed: request_search.Seed) with scenarios {
+  set_time_limit(5m)
+  request_search.run(play, seed, set_up_users)
+}
+
 // List what a lower role may use after `except`, so that a route that's added later is refused too.
 const only_for_admins = """
   /_calls/people/* except /_calls/people/list /_calls/people/invite /_calls/people/withdraw
@@ -97,7 +104,10 @@ fn set_up_users(name: Str) -> Customer {
   // They have a trip at each stage.
   (reviewed, _) = (arrived_on(user, admin, plan), arrived_on(user, admin, plan))
   user.send(Server.trips.review(reviewed, expected))
-  _ = user.send(Server.plans.start(plan))
+  upcoming = user.send(Server.plans.start(plan))
+  unlisted = plan_for(expected, :unlisted("{name} Travel"))
+  _ = user.send(Server.plans.revise(upcoming, Edit.of(plan, unlisted)))
+  admin.send(Server.unlisted.assign("{name} Travel", none))
   Customer {
     people: [user],
     staff: [copy admin, copy clerk],  // They may see every user's data.
