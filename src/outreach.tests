@@ -50,6 +50,7 @@ test "a guest who arrives without expectations can review, but makes no gap" wit
     expect booking.name == "ann"
 
     arrive(manager, booking.id)
+    expect rows_at(manager, :arrived)[0].mailed_on is none
     ann.send(Server.trips.review(booking.id, rated(1, 1, 1, 1)))
     overview = manager.send(Server.report.overview(:ever))
     expect overview.review_count == 1 and overview.subjects.all(it => it.everyone.pairs == 0)

@@ -43,6 +43,8 @@ test "the manager sees each subject's gap, and what it suggests" with scenarios,
     expect tab.texts(css("[data-subject=food] .legend span")) == ["Expected 4.0", "Found 2.7"]
     expect tab.attribute(css("[data-subject=food] .gap-line .span"), "style")
       == "left: 42.5%; width: 32.5%;"
+    expect tab.count(css("[data-subject=food] .short-of")) == 1
+    expect tab.count(css("[data-subject=boat] .short-of")) == 0
     expect tab.texts(css(".verdict"))
       == ["Lives up to it", "Too few reviews", "Work at the lodge", "Likely oversold"]
     expect tab.texts(css("[data-subject=wildlife] .finding")) == [
@@ -61,8 +63,15 @@ test "the manager sees each agent's gaps, and can sort by a subject" with scenar
       == ["−0.3 – −0.7 +0.3", "+1.0 −2.0 −1.3 −1.7", "– 0.0 −3.0 –"]
     expect tab.texts(css("td small"))[4..8] == ["3 guests", "1 guest", "3 guests", "3 guests"]
     expect tab.texts(css("td .worse b, td .far-worse b")) == ["−0.7", "−1.3", "−1.7"]
-    tab.click(css("th button", text: "Food"))
-    expect tab.texts(css("td strong")) == ["Agents not on the list", "Otter Tours", "Heron Travel"]
+    for (subject, worst) in [
+      ("Boat ride", "Heron Travel"),
+      ("Rooms", "Otter Tours"),
+      ("Food", "Agents not on the list"),
+      ("Wildlife", "Otter Tours"),
+    ] {
+      tab.click(css("th button", text: subject))
+      expect tab.texts(css("td strong"))[0] == worst
+    }
   })
 }
 

@@ -1,9 +1,11 @@
 import test_tabs { css }
 import server/scenarios { wait }
-import ./account { signed_in }
+import ./account { joined, signed_in }
+import ./desk { arrive }
 import ./main { play }
-import ./plans { rated }
+import ./plans { plan_for, rated }
 import ./report { fill_lodge, stay }
+import ./trips
 
 test "a red cell leads to what that agent's guests were promised" with scenarios, test_tabs {
   play(() => {
@@ -27,15 +29,22 @@ test "a red cell leads to what that agent's guests were promised" with scenarios
 test "each month has its own guests' gap, and a quiet month keeps its place"
     with scenarios, test_tabs {
   play(() => {
+    // Bo is the first to book, but Ann is the first to arrive.
+    bos_trip = joined("bo").send(Server.plans.start(plan_for(rated(3, 3, 3, 3))))
     stay(signed_in("admin"), "ann", :direct, rated(3, 3, 5, 3), rated(3, 3, 3, 3))
     wait(61 * 24h)
-    stay(signed_in("admin"), "bo", :direct, rated(3, 3, 3, 3), rated(3, 3, 4, 3))
+    arrive(signed_in("admin"), bos_trip)
+    signed_in("bo").send(Server.trips.review(bos_trip, rated(3, 3, 4, 3)))
     stay(signed_in("admin"), "cy", :direct, rated(3, 3, 0, 3), rated(3, 3, 1, 3))
     tab = signed_in("admin").open_tab("/gaps/food")
     expect tab.texts(css(".months .name")) == ["Mar", "Apr", "May"]
     expect tab.texts(css(".months b")) == ["−2.0", "–", "+1.0"]
     expect tab.attribute(css(".bar.down"), "style") == "height: 50%;"
     expect tab.attribute(css(".bar:not(.down)"), "style") == "height: 25%;"
+    tab.type("Period", "Last 30 days")
+    expect tab.texts(css(".months .name")) == ["May"] and tab.texts(css(".seller b"))[0] == "+1.0"
+    tab.visit("/guests?stage=reviewed")
+    expect tab.texts(css("td strong")) == ["cy", "bo", "ann"]
   })
 }
 
