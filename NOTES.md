@@ -5,6 +5,7 @@
 - **May the manager read expectations before the review?** The brief doesn't say. They may not, so that nobody at the lodge can play to a guest's answers, or remind the guest of them.
 - **How much is a disappointment, and how many guests does it take?** We chose an average gap of −0.5 or worse, on a scale of 1 to 5, among at least three reviews.
 - **Do agents sign in?** No. They're names on a list that the managers keep.
+- **Where is the lodge?** We took its days to be in Amazon Time, UTC−4 (share/lodge_time.stet).
 
 ## Rules that must always hold
 A **guest** says what they expect of their own trip, and later what they found. A **manager** keeps the list of agents, marks guests as arrived, and reads the reviews and the gaps. An **admin** is a manager who also gives out roles. A visitor can only join or sign in.
@@ -17,5 +18,32 @@ A **guest** says what they expect of their own trip, and later what they found. 
 6. I can only review a trip once I've arrived. I review it once, and nobody can change or remove that review.
 7. Once I've arrived, my trip can't be removed, or moved to another agent. If I typed an agent who wasn't on the list, a manager may say which agent that is.
 8. A gap comes only from subjects that the same guest rated both times, on the same trip.
-9. The lodge isn't blamed for a subject that pleases some agent's guests, and an agent isn't blamed for one that disappoints other agents' guests too.
+9. The lodge isn't blamed for a subject that pleases some agent's guests, and an agent isn't blamed for one that disappoints another agent's guests too. It takes three reviews for an agent's guests to count either way.
 10. Only managers see the gaps or the list of guests, and only they change the list of agents.
+
+## Other rules
+Trips
+- Anyone can join as a guest, with a code that's mailed to them. A manager can't start a trip.
+- A guest has at most one upcoming trip, and any number of earlier ones. Each trip counts separately in the gaps.
+- A new arrival date can't be in the past, or beyond the third year after this one. When a guest is marked as arrived, that day becomes the trip's date.
+- Each form needs at least one rating. Any subject may be skipped, and may have a note of up to 500 characters.
+- Until arrival, the guest or a manager can remove a trip, which deletes its expectations.
+- A review can be sent at any time after arrival. A guest who gave no expectations can send one, and it makes no gap.
+- Reviews carry the guest's name, and both forms say so.
+
+Agents
+- No two have the same name, ignoring case. One who's no longer offered can't be newly chosen, and stays in the reports.
+- Direct bookings are judged as if they were one more agent.
+- Guests who typed an unlisted agent are shown together, until a manager assigns that name to an agent. That can't be undone.
+
+Gaps
+- A gap is the average of found minus expected, rounded to a tenth. It's judged as it's shown.
+- Each agent with three or more reviews of a subject is a group. All other guests make one more group, if there are three of them.
+- It's "Work at the lodge" if there are two or more groups, and all are let down.
+- It's "Likely oversold" if there are two or more groups, just one agent's is let down, and their gap is at least 0.5 worse than everyone else's together.
+- Other disappointments are "Mixed", or "Too early to say why" if there's too little to compare.
+- Periods and months go by the day of arrival. The chart shows at most 12 months, and the spreadsheet covers all time.
+
+Mail
+- A manager can remind a guest who has yet to answer, once a day at each stage. A guest who hasn't chosen a password gets a new invitation instead.
+- Withdrawing an invitation removes that guest's upcoming trip. It's refused once they've arrived.
