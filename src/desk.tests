@@ -129,21 +129,17 @@ test "the lock outlasts a restart, and a right guess is refused just as a wrong 
 
 test "when two managers mark and remove a trip at once, just one succeeds" with scenarios {
   play(() => {
-    simulate(only: [], () => {
-      managers = [signed_in("admin"), invited("mia", :manager).0]
-      id = joined("ann").send(Server.plans.start(plan_for(rated(3, 3, 3, 3))))
-      seen = seen_booking(managers[0], id)
-      replies = tasks.map_index(
-        3,
-        i => managers[i % 2].post_call(
-          if i == 0 { Server.desk.remove(seen) } else { Server.desk.mark_arrived(seen) }
-        ),
-      )
-
-      expect replies.count(reply => reply.status() == 200) == 1
-      arrived = if replies[0].status() == 200 { 0 } else { 1 }
-      expect managers[0].send(Server.desk.counts()) == Counts { upcoming: 0, arrived, reviewed: 0 }
+    managers = [signed_in("admin"), invited("mia", :manager).0]
+    id = joined("ann").send(Server.plans.start(plan_for(rated(3, 3, 3, 3))))
+    seen = seen_booking(managers[0], id)
+    (marking, removing) = (Server.desk.mark_arrived(seen), Server.desk.remove(seen))
+    replies = simulate(only: [], () => {
+      tasks.map_index(3, i => managers[i % 2].post_call(if i == 0 { removing } else { marking }))
     })
+
+    expect replies.count(reply => reply.status() == 200) == 1
+    arrived = if replies[0].status() == 200 { 0 } else { 1 }
+    expect managers[0].send(Server.desk.counts()) == Counts { upcoming: 0, arrived, reviewed: 0 }
   })
 }
 
