@@ -8,6 +8,7 @@ import widgets/toasts
 import ../../src/plans { AgentChoice, Plan }
 import ./answer_fields { AnswerFields }
 import ./layout { Field }
+import ./seal { Sealable }
 
 pub view NewPlanForm(agents: List<AgentChoice>) {
   var draft = Draft<Plan>.blank()
@@ -96,7 +97,7 @@ view PlanFields(edit plan: Draft<Plan>, agents: List<AgentChoice>) {
       </label>
     </fieldset>
   </div>
-  <AnswerFields answers={edit @plan.expected} tense={:before}/>
+  <Sealable><AnswerFields answers={edit @plan.expected} tense={:before}/></Sealable>
   <p class="row muted fine-print">
     <Icon name={icons.lock}/>
     "These answers are sealed when you arrive. Once you've sent your review, you and the lodge's managers can read them, under your name."

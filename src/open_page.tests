@@ -1,0 +1,116 @@
+// Rule 4 on a page that was opened before the arrival, and so already has the expectations.
+import calls { Edit }
+import test_tabs { BrowserTab, css }
+import server/scenarios { TestClient, becomes_true, wait }
+import ./account { joined, signed_in }
+import ./desk { arrive }
+import ./main { play }
+import ./plans { own_plan, plan_for, rated }
+import ./trips
+import ./outreach
+
+// Ann has saved the note "Piranha", and has added to it without saving.
+data Editing { ann: TestClient, tab: BrowserTab, trip_id: Text }
+
+fn start_editing() -> Editing {
+  ann = joined("ann")
+  trip_id = ann.send(Server.plans.start(plan_for(rated(3, 3, 3, 3))))
+  tab = ann.open_tab("/")
+  tab.type("Food: note", "Piranha")
+  tab.click("Save my expectations")
+  tab.type("Food: note", "Piranha and more")
+  Editing { ann, tab, trip_id }
+}
+
+fn shows_note(tab: BrowserTab) -> Bool { tab.screen().contains("Piranha") }
+
+// It's still sealed on the next screen, after Back and after a reload.
+fn check_sealed(tab: BrowserTab) {
+  expect becomes_true(60s, () => tab.has_text(css("main"), "Your expectations are sealed"))
+  expect not shows_note(tab) and tab.count(css("input:checked")) == 0
+  tab.click("Your account")
+  expect not shows_note(tab)
+  tab.back()
+  expect not shows_note(tab)
+  tab.reload()
+  expect not shows_note(tab) and tab.count(css("input:checked")) == 0
+}
+
+test "an unsaved edit isn't quoted after the arrival, and the guest is told that it's lost"
+    with scenarios, test_tabs {
+  play(() => {
+    Editing { tab, trip_id, .. } = start_editing()
+    expect shows_note(tab)
+    arrive(signed_in("admin"), trip_id)
+    expect becomes_true(15s, () => tab.screen().contains("may not have been saved"))
+    check_sealed(tab)
+  })
+}
+
+type Return = back | link | tab_shown | reopened
+
+test "an unsaved edit doesn't come back with a guest who was elsewhere at the arrival"
+    with scenarios, test_tabs {
+  play(() => {
+    Editing { ann, tab, trip_id } = start_editing()
+    way = each(Return.all)
+    match way {
+      :back | :link => tab.click("Your account")
+      :tab_shown => tab.hide()
+      :reopened => tab.close()
+    }
+
+    arrive(signed_in("admin"), trip_id)
+    match way {
+      :back => tab.back()
+      :link => tab.click("Expected and Found")
+      :tab_shown => tab.show()
+      :reopened => return check_sealed(ann.open_tab("/"))
+    }
+
+    check_sealed(tab)
+  })
+}
+
+test "a save that's late or lost at the arrival isn't quoted" with scenarios, test_tabs {
+  play(() => {
+    Editing { tab, trip_id, .. } = start_editing()
+    tab.set_network(each(:late_request(5s), :lost_request(1), :lost_reply(1), :offline))
+    tab.click("Save my expectations")
+    arrive(signed_in("admin"), trip_id)
+    wait(45s)
+    tab.set_network(:ok)
+    check_sealed(tab)
+  })
+}
+
+test "a question about another device's edit goes at the arrival" with scenarios, test_tabs {
+  play(() => {
+    Editing { ann, tab, trip_id } = start_editing()
+    saved = own_plan(ann) else panic("she has a plan")
+    var changed = copy saved
+    changed.expected.food.note = "Piranha soup"
+    _ = ann.send(Server.plans.revise(trip_id, Edit.of(saved, changed)))
+    wait(5s)
+    tab.click("Save my expectations")
+    expect tab.screen().contains("Piranha soup")
+    arrive(signed_in("admin"), trip_id)
+    check_sealed(tab)
+  })
+}
+
+test "a first form that's never saved isn't quoted either" with scenarios, test_tabs {
+  play(() => {
+    (tab, manager) = (joined("ann").open_tab("/"), signed_in("admin"))
+    tab.type("Food: note", "Piranha")
+    manager.send(Server.outreach.add_guest("Ann", "ann@example.com", plans.march(1)))
+    expect becomes_true(15s, () => tab.is_visible("I'm no longer coming"))
+    tab.type("Food: note", "Piranha")
+    for control in ["I booked with the lodge", "Food: 2, Fair", "Save my expectations"] {
+      tab.click(control)
+    }
+
+    arrive(manager, desk.rows_at(manager, :upcoming)[0].booking.id)
+    check_sealed(tab)
+  })
+}
