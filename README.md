@@ -42,6 +42,12 @@ For the arithmetic:
 
 Everything else, including all of the page: the figures, lists and drawings on each screen, the months, mail, the spreadsheet, and that guests are refused the managers' calls. The tests also cover stale screens, two managers acting at once, lost replies and crashes. One plays a scene twice with different sealed expectations, and fails if any reply lets the guest, a manager or a stranger tell which. Dropping a reminder that's answered while it waits to be sent is neither proved nor tested.
 
+## Where the seal stops
+
+The server never sends expectations between an arrival and its review. A page that was opened earlier already has them, and it's only tested that it takes them off the screen when it hears of the arrival, doesn't quote an unsaved edit, and covers them while it's offline or can't reach the server.
+
+That page still shows them until it notices. That's one round trip after Back, after reconnecting or after its tab is shown again, and about 40 seconds if its connection dies with no sign. Covered answers stay in its memory, where a browser's developer tools can read them, and nothing stops a guest from keeping a copy before they arrive.
+
 ## Stet's parts
 
 The page uses the starter's look, data_table, dialog, toasts, tabs, menus, icons and drafts. It leaves combobox, since a lodge has few agents and a phone's own select suits that, and tooltips, since every figure is printed beside its drawing. Stet has no part for charts, so those are plain HTML and CSS.

@@ -1,7 +1,7 @@
 // Rule 4 on a page that was opened before the arrival, and so already has the expectations.
 import calls { Edit }
 import test_tabs { BrowserTab, css }
-import server/scenarios { TestClient, becomes_true, wait }
+import server/scenarios { TestClient, becomes_true, consistently, kill, start, wait }
 import ./account { joined, signed_in }
 import ./desk { arrive }
 import ./main { play }
@@ -18,6 +18,7 @@ fn start_editing() -> Editing {
   tab = ann.open_tab("/")
   tab.type("Food: note", "Piranha")
   tab.click("Save my expectations")
+  tab.click("Dismiss")
   tab.type("Food: note", "Piranha and more")
   Editing { ann, tab, trip_id }
 }
@@ -84,17 +85,25 @@ test "a save that's late or lost at the arrival isn't quoted" with scenarios, te
   })
 }
 
-test "a question about another device's edit goes at the arrival" with scenarios, test_tabs {
+test "a question about another device's edit goes at the arrival, or when offline"
+    with scenarios, test_tabs {
   play(() => {
     Editing { ann, tab, trip_id } = start_editing()
     saved = own_plan(ann) else panic("she has a plan")
     var changed = copy saved
     changed.expected.food.note = "Piranha soup"
+    changed.expected.rooms.note = "Piranha posters"
     _ = ann.send(Server.plans.revise(trip_id, Edit.of(saved, changed)))
     wait(5s)
     tab.click("Save my expectations")
     expect tab.screen().contains("Piranha soup")
+    if each(false, true) {
+      tab.set_network(:offline)
+      expect not shows_note(tab)
+    }
+
     arrive(signed_in("admin"), trip_id)
+    tab.set_network(:ok)
     check_sealed(tab)
   })
 }
@@ -112,5 +121,56 @@ test "a first form that's never saved isn't quoted either" with scenarios, test_
 
     arrive(manager, desk.rows_at(manager, :upcoming)[0].booking.id)
     check_sealed(tab)
+  })
+}
+
+const covered = "Your answers are covered until you're back online."
+
+fn shows_answers(tab: BrowserTab) -> Bool {
+  shows_note(tab) or tab.is_visible(css(".scale :checked"))
+}
+
+test "a page that's offline at the arrival shows no expectations, even after Back"
+    with scenarios, test_tabs {
+  play(() => {
+    Editing { tab, trip_id, .. } = start_editing()
+    is_elsewhere = each(false, true)
+    if is_elsewhere { tab.click("Your account") }
+    tab.set_network(:offline)
+    arrive(signed_in("admin"), trip_id)
+    if is_elsewhere { tab.back() }
+    expect consistently(45s, () => not shows_answers(tab))
+    expect tab.is_visible(covered)
+    tab.set_network(:ok)
+    expect consistently(5s, () => not shows_answers(tab))
+    check_sealed(tab)
+  })
+}
+
+test "a page that can't reach the server covers the answers, and keeps what was typed"
+    with scenarios, test_tabs {
+  play(() => {
+    Editing { ann, tab, .. } = start_editing()
+    expect shows_answers(tab)
+    kill()
+    expect becomes_true(40s, () => tab.is_visible(covered))
+    expect consistently(20s, () => not shows_answers(tab) and not tab.is_visible("Dismiss"))
+    start([])
+    expect becomes_true(60s, () => shows_answers(tab))
+    tab.click("Save my expectations")
+    expect own_plan(ann)?.expected.food.note == "Piranha and more"
+  })
+}
+
+test "an outage that began on another screen covers the answers after Back"
+    with scenarios, test_tabs {
+  play(() => {
+    Editing { tab, .. } = start_editing()
+    tab.click("Your account")
+    kill()
+    expect becomes_true(40s, () => tab.screen().contains("couldn't be brought up to date"))
+    expect not tab.is_visible("Dismiss")
+    tab.back()
+    expect consistently(20s, () => not shows_answers(tab)) and tab.is_visible(covered)
   })
 }

@@ -5,7 +5,7 @@ import router
 import widgets/dialog
 import widgets/toasts
 import ../../src/account
-import ./seal { NoticesWithoutQuotes }
+import ./seal { SealedNotices }
 import ./sign_in { SignInAgain }
 
 // Goes around every screen, including the sign-in form.
@@ -17,7 +17,7 @@ pub view Layout(children: view()) {
   <div class.signed-out={Server.session_ended}>children()</div>
   <dialog.ConfirmDialog/>
   <toasts.ToastList/>
-  <NoticesWithoutQuotes/>
+  <SealedNotices/>
 
   // The last title wins, and the screen's may be private.
   if Server.session_ended { <title>"Sign in again"</title> }
