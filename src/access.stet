@@ -2,11 +2,11 @@
 // test the user themselves. One that takes `Staff` is for managers, since only they can get one.
 import calls
 import server/backend { Staff, User }
-import server/private_rows
+import server/private_rows { Private }
 import ../share/answers { Answers, Comparison }
 import ../share/stages { Stage }
 import ./roles { Role }
-import ./state { Agent, State, Trip }
+import ./state { Agent, State, Survey, Trip }
 
 pub fn is_manager(user: User) -> Bool { user.role >= Role.manager.rank() }
 
@@ -75,6 +75,9 @@ pub fn expectations(db: State, user: User, trip_id: Str) -> Answers? {
     (result is not none) == db.expectations.has(trip_id)
   }
 
+  // They're the ones that were saved for this trip.
+  claim if result is not none { result == answers_in(db.expectations.row(trip_id)) }
+
   if not may_read(db, user, trip_id) { return none }
   stored = try db.expectations.get(trip_id)
   stored.read(private_rows.read_as(stored.owner))?.answers
@@ -87,8 +90,22 @@ pub fn comparison(db: State, user: User, trip_id: Str) -> Comparison? {
   claim (result is not none)
     == (is_entitled and trip?.stage == :reviewed and db.reviews.has(trip_id))
 
+  // Each side is what was saved for this trip, and a guest who gave no expectations has blank ones.
+  claim if result is some(both) { is_saved_pair(db, trip_id, both) }
+
   if db.trips.get(trip_id)?.stage != :reviewed or not may_read(db, user, trip_id) { return none }
   stored = try db.reviews.get(trip_id)
   review = try stored.read(private_rows.read_as(stored.owner))
   Comparison { expected: expectations(db, user, trip_id) else Answers {}, found: review.answers }
+}
+
+// What a saved form says, whoever may see it. Only claims can call these two.
+pub spec fn answers_in(row: Private<Survey>?) -> Answers? {
+  stored = try row
+  stored.read(private_rows.read_as(stored.owner))?.answers
+}
+
+pub spec fn is_saved_pair(db: State, trip_id: Str, both: Comparison) -> Bool {
+  both.expected == (answers_in(db.expectations.row(trip_id)) else Answers {})
+    and some(both.found) == answers_in(db.reviews.row(trip_id))
 }

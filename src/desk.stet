@@ -64,6 +64,8 @@ fn sort(edit rows: List<DeskRow>, order: data_table.Sort) {
 pub data Review { name: Text, arrives_on: time.Date, sold_by: Text, comparison: Comparison }
 
 export query review(manager: Staff, db: State, id: Text) -> Review {
+  claim if succeeds { access.is_saved_pair(db, id, result.comparison) }
+
   trip = access.any_trip(db, manager, id)
   comparison = access.comparison(db, User.of_staff(manager), id)
     else fail calls.not_found("That trip hasn't been reviewed yet.")

@@ -6,7 +6,6 @@ import ./account { joined, signed_in }
 import ./desk { arrive }
 import ./main { play }
 import ./plans { own_plan, plan_for, rated }
-import ./trips
 import ./outreach
 
 // Ann has saved the note "Piranha", and has added to it without saving.

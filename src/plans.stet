@@ -26,6 +26,8 @@ export query agent_choices(user: User, db: State) -> List<AgentChoice> {
 
 // Adds a trip, and returns its id.
 export mutation start(user: User, edit db: State, edit tx: Tx, plan: Plan) -> Text {
+  claim if succeeds { is_saved(db, result, plan) }
+
   access.check_may_travel(user)
   if db.upcoming_trip_of(user.id) is not none {
     fail calls.invalid("You already have a trip coming up. You can change that one instead.")
@@ -50,6 +52,8 @@ export mutation revise(
   id: Text,
   change: Edit<Plan>,
 ) -> Plan {
+  claim if succeeds { is_saved(db, id, result) }
+
   // This comes first, since `over` would tell a guest whether they had guessed sealed answers.
   trip = own_upcoming_trip(db, tx.user_id, id)
   plan = change.over(saved_plan(db, user, id, trip))
@@ -57,6 +61,13 @@ export mutation revise(
   db.trips.put(id, Trip { ..trip, arrives_on: plan.arrives_on, seller: plan.seller })
   db.expectations.put(id, Private(tx.user_id, Survey { answers: plan.expected, sent_at: tx.now }))
   plan
+}
+
+spec fn is_saved(db: State, id: Str, plan: Plan) -> Bool {
+  access.answers_in(db.expectations.row(id)) == some(plan.expected)
+    and db.trips.row(id) is some(trip)
+    and trip.seller == plan.seller
+    and trip.arrives_on == plan.arrives_on
 }
 
 export mutation cancel(edit db: State, edit tx: Tx, id: Text) {

@@ -14,12 +14,27 @@ pub data OwnTrip { key id: Text, arrives_on: time.Date, has_expectations: Bool, 
 
 // The newest is first.
 export query mine(user: User, db: State) -> List<OwnTrip> {
+  // Each is this user's own, with the answers that were saved for it.
+  claim succeeds and every own in result {
+    db.trips.row(own.id)?.guest_id == user.id and is_as_saved(db, own.id, own.progress)
+  }
+
   access.own_trips(db, user).reversed().map(((id, trip)) => OwnTrip {
     id,
     arrives_on: trip.arrives_on,
     has_expectations: db.expectations.has(id),
     progress: progress(db, user, id, trip),
   })
+}
+
+spec fn is_as_saved(db: State, id: Str, shown: Progress) -> Bool {
+  stage = db.trips.row(id)?.stage
+  match shown {
+    :upcoming(plan) => stage == :upcoming
+      and plan.expected == (access.answers_in(db.expectations.row(id)) else Answers {})
+    :arrived => stage == :arrived or (stage == :reviewed and not db.reviews.has(id))
+    :reviewed(both) => stage == :reviewed and access.is_saved_pair(db, id, both)
+  }
 }
 
 fn progress(db: State, user: User, id: Str, trip: Trip) -> Progress {
@@ -29,6 +44,11 @@ fn progress(db: State, user: User, id: Str, trip: Trip) -> Progress {
 
 // A review is final, since the guest sees their expectations as soon as it's sent.
 export mutation review(edit db: State, edit tx: Tx, id: Text, found: Answers) {
+  // Its guest's review of a trip that awaits one is accepted, and is saved just as it was sent.
+  spec was = (old db).trips.row(id)
+  claim succeeds == (was?.guest_id == tx.user_id and was?.stage == :arrived and found.has_rating())
+  claim if succeeds { access.answers_in(db.reviews.row(id)) == some(found) }
+
   trip = access.own_trip(db, tx.user_id, id)
   if trip.stage is :upcoming {
     fail calls.invalid("You can send your review once the lodge has marked you as arrived.")
