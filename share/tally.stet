@@ -26,9 +26,23 @@ pub fn Tally.without(self, part: Tally) -> Tally {
   }
 }
 
-pub fn Tally.average_expected(self) -> Int? { average(@expected, @pairs) }
-pub fn Tally.average_found(self) -> Int? { average(@found, @pairs) }
-pub fn Tally.gap(self) -> Int? { average(@found - @expected, @pairs) }
+pub fn Tally.average_expected(self) -> Int? {
+  claim result == in_tenths(@expected, @pairs)
+
+  average(@expected, @pairs)
+}
+
+pub fn Tally.average_found(self) -> Int? {
+  claim result == in_tenths(@found, @pairs)
+
+  average(@found, @pairs)
+}
+
+pub fn Tally.gap(self) -> Int? {
+  claim result == in_tenths(@found - @expected, @pairs)
+
+  average(@found - @expected, @pairs)
+}
 
 pub fn Tally.has_enough(self) -> Bool { @pairs >= enough_pairs }
 
@@ -43,10 +57,19 @@ pub fn Tally.is_let_down(self) -> Bool {
 fn average(sum: Int, count: Int) -> Int? {
   claim (result is none) == (count <= 0)
   claim if result is some(tenths) { -count <= 2 * (10 * sum - tenths * count) <= count }
+  claim result == in_tenths(sum, count)
 
   if count <= 0 { return none }
   tenths = (20 * sum.abs() + count) / (2 * count)
   if sum < 0 { -tenths } else { tenths }
+}
+
+// An average by long division, for claims to compare the code's with.
+pub spec fn in_tenths(sum: Int, count: Int) -> Int? {
+  if count <= 0 { return none }
+  (whole, left_over) = (10 * sum.abs() / count, 10 * sum.abs() % count)
+  size = if 2 * left_over >= count { whole + 1 } else { whole }
+  if sum < 0 { -size } else { size }
 }
 
 pub fn score_text(tenths: Int?) -> Text {

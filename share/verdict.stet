@@ -1,5 +1,5 @@
 // What one subject's gaps suggest: work at the lodge, or an agent who oversells.
-import ./tally { Tally, half_a_point }
+import ./tally { Tally, half_a_point, in_tenths }
 
 // The guests of one agent, or those who booked directly.
 pub data Group { key id: Text, name: Text, tally: Tally }
@@ -30,7 +30,7 @@ pub fn judge(groups: [Group], unlisted: Tally) -> Verdict {
       and not others.is_let_down()
       and (large >= 2 or others.pairs >= 3)
       and any group in groups {
-        group.tally.is_let_down() and stands_out(group.tally, total(groups, unlisted))
+        group.tally.is_let_down() and is_clearly_worse(group.tally, total(groups, unlisted))
       })
 
   // Nobody is sent to mend what pleases some agent's guests.
@@ -47,6 +47,10 @@ pub fn judge(groups: [Group], unlisted: Tally) -> Verdict {
       and accused.tally.found < accused.tally.expected
       and every group in groups { group == accused or not group.tally.is_let_down() }
   }
+
+  // Nor is one accused when everyone else fared about as badly. Before any rounding, their guests'
+  // average is worse than the others' by at least 0.4.
+  claim if result is :oversold(accused) { is_truly_worse(accused.tally, total(groups, unlisted)) }
 
   // No disappointment is reported as fine.
   claim if result is :fine { unhappy == 0 and not total(groups, unlisted).is_let_down() }
@@ -70,18 +74,48 @@ pub fn judge(groups: [Group], unlisted: Tally) -> Verdict {
   :mixed
 }
 
+// Their gap, as it's shown, is at least 0.5 worse than everyone else's together.
+spec fn is_clearly_worse(own: Tally, all: Tally) -> Bool {
+  own_points = own.found - own.expected
+  in_tenths(own_points, own.pairs) is some(own_gap)
+    and in_tenths(all.found - all.expected - own_points, all.pairs - own.pairs) is some(others_gap)
+    and others_gap - own_gap >= 5
+}
+
+// The two averages are compared by multiplying across, so nothing is rounded.
+spec fn is_truly_worse(own: Tally, all: Tally) -> Bool {
+  (own_points, other_pairs) = (own.found - own.expected, all.pairs - own.pairs)
+  other_points = all.found - all.expected - own_points
+  other_pairs > 0
+    and 10 * (other_points * own.pairs - own_points * other_pairs) >= 4 * own.pairs * other_pairs
+}
+
 fn one_if(condition: Bool) -> Int {
   if condition { 1 } else { 0 }
 }
 
 // Without this, an agent at −0.5 would be accused while all the others stood at −0.4.
 fn stands_out(part: Tally, everyone: Tally) -> Bool {
+  claim result == is_clearly_worse(part, everyone)
+  claim if result { is_truly_worse(part, everyone) }
+
+  others = everyone.without(part)
   own_gap = part.gap() else return false
-  others_gap = everyone.without(part).gap() else return false
+  others_gap = others.gap() else return false
+
+  // Rounding moves each gap by at most half a tenth.
+  prove 20 * (part.found - part.expected) * others.pairs
+    <= (2 * own_gap + 1) * part.pairs * others.pairs
+  prove 20 * (others.found - others.expected) * part.pairs
+    >= (2 * others_gap - 1) * part.pairs * others.pairs
   own_gap <= others_gap - half_a_point
 }
 
 pub fn total(groups: [Group], unlisted: Tally) -> Tally {
+  claim result.pairs == unlisted.pairs + groups.sum(it => it.tally.pairs)
+  claim result.expected == unlisted.expected + groups.sum(it => it.tally.expected)
+  claim result.found == unlisted.found + groups.sum(it => it.tally.found)
+
   unlisted.plus(Tally {
     pairs: groups.sum(group => group.tally.pairs),
     expected: groups.sum(group => group.tally.expected),
@@ -90,5 +124,10 @@ pub fn total(groups: [Group], unlisted: Tally) -> Tally {
 }
 
 fn the_rest(groups: [Group], unlisted: Tally) -> Tally {
+  spec small = groups.filter(it => it.tally.pairs < 3)
+  claim result.pairs == unlisted.pairs + small.sum(it => it.tally.pairs)
+  claim result.expected == unlisted.expected + small.sum(it => it.tally.expected)
+  claim result.found == unlisted.found + small.sum(it => it.tally.found)
+
   total(groups.filter(group => not group.tally.has_enough()), unlisted)
 }
