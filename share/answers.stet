@@ -40,6 +40,12 @@ pub fn Answers.about(self, subject: Subject) -> read Answer {
   }
 }
 
+// The claims about gaps call `about` as the code does, so it has a claim of its own.
+pub proof fn each_subject_has_its_own_answer(answers: Answers) {
+  claim answers.about(:boat) == answers.boat and answers.about(:rooms) == answers.rooms
+  claim answers.about(:food) == answers.food and answers.about(:wildlife) == answers.wildlife
+}
+
 pub fn Answers.has_rating(self) -> Bool {
   Subject.all.any(subject => @about(subject).rating is not none)
 }
@@ -49,5 +55,15 @@ pub data Comparison { expected: Answers, found: Answers }
 
 // It's negative if the guest was let down, and none unless they rated the subject both times.
 pub fn Comparison.gap(self, subject: Subject) -> Int? {
+  claim is_gap(result, before: @expected.about(subject), after: @found.about(subject))
+
   (try @found.about(subject).rating) - (try @expected.about(subject).rating)
+}
+
+// A gap is how far the rating moved from before the trip to after it, if there are both.
+pub spec fn is_gap(gap: Int?, before: Answer, after: Answer) -> Bool {
+  match (before.rating, after.rating) {
+    (some(expected), some(found)) => gap is some(points) and expected + points == found
+    else => gap is none
+  }
 }

@@ -44,11 +44,7 @@ fn sellers_in(responses: [Response]) -> List<(Text, Text)> {
 }
 
 pub fn tally_for(responses: [Response], subject: Subject, group_id: Str) -> Tally {
-  // It counts every guest of this seller who rated the subject both times, and nobody else.
-  spec paired = responses.filter(it => it.group_id == group_id and is_rated_twice(it, subject))
-  claim result.pairs == paired.size
-  claim result.expected == paired.sum(it => it.comparison.expected.about(subject).rating else 0)
-  claim result.found == paired.sum(it => it.comparison.found.about(subject).rating else 0)
+  claim is_tally_of(result, responses.filter(it => it.group_id == group_id), subject)
 
   var tally = Tally {}
   for response in responses {
@@ -63,6 +59,14 @@ pub fn pair_in(comparison: Comparison, subject: Subject) -> Tally {
   expected = comparison.expected.about(subject).rating else return Tally {}
   found = comparison.found.about(subject).rating else return Tally {}
   Tally { pairs: 1, expected, found }
+}
+
+// It counts each of these guests who rated the subject both times, and nobody else.
+pub spec fn is_tally_of(tally: Tally, responses: [Response], subject: Subject) -> Bool {
+  paired = responses.filter(it => is_rated_twice(it, subject))
+  tally.pairs == paired.size
+    and tally.expected == paired.sum(it => it.comparison.expected.about(subject).rating else 0)
+    and tally.found == paired.sum(it => it.comparison.found.about(subject).rating else 0)
 }
 
 spec fn is_rated_twice(response: Response, subject: Subject) -> Bool {

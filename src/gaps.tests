@@ -1,9 +1,9 @@
 import ../share/answers { Answer, Answers, Rating }
 import ./plans { march }
 
-type Who = heron | otter | unlisted
+pub type Who = heron | otter | unlisted
 
-fn on_food(who: Who, expected: Rating?, found: Rating?) -> Response {
+pub fn on_food(who: Who, expected: Rating?, found: Rating?) -> Response {
   comparison = Comparison {
     expected: Answers { food: Answer { rating: expected }, boat: Answer { rating: 5 } },
     found: Answers { food: Answer { rating: found }, rooms: Answer { rating: 1 } },

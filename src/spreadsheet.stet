@@ -33,6 +33,18 @@ fn sheet_of(responses: [Response]) -> csv.Writer {
 }
 
 fn row_for(response: Response, subject: Subject) -> List<Text> {
+  // These are the columns Subject, Expected, Found and Gap.
+  spec before = response.comparison.expected.about(subject).rating
+  spec after = response.comparison.found.about(subject).rating
+  claim result.size == 9 and result[3] == subject.label
+  claim if before is some(rating) { result[4] == "{rating}" } else { result[4] == "" }
+  claim if after is some(rating) { result[5] == "{rating}" } else { result[5] == "" }
+  claim if before is some(from) and after is some(to) {
+    result[6] == "{to - from}"
+  } else {
+    result[6] == ""
+  }
+
   expected = response.comparison.expected.about(subject)
   found = response.comparison.found.about(subject)
   [

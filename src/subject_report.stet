@@ -1,7 +1,7 @@
 // A closer look at one subject: how its gap has moved, and what guests wrote about it.
 import time
 import server/backend { Now, Staff }
-import ../share/answers { Answer, Subject }
+import ../share/answers { Answer, Subject, is_gap }
 import ../share/periods { Period }
 import ../share/tally { Tally }
 import ./gaps { Response, SubjectGaps }
@@ -58,24 +58,56 @@ export query read(
 
 // Ends with the month of the latest arrival. A month with no guests keeps its place.
 fn by_month(responses: [Response], subject: Subject) -> List<Month> {
+  claim every month in result { is_month_of(month, responses, subject) }
+
   first = (responses.first() else return []).arrived_on.with_day(1)
   last = (responses.last() else return []).arrived_on.with_day(1)
   count = min(first.months_until(last) + 1, months_shown)
-  var months = List.filled_by(count, i => Month {
-    first_day: last.plus_months(i + 1 - count) else panic("it's between two dates"),
-    tally: Tally {},
+  List.filled_by(count, i => {
+    month_from(
+      last.plus_months(i + 1 - count) else panic("it's between two dates"),
+      responses,
+      subject,
+    )
   })
+}
 
-  for response in responses {
-    i = months.find_where(month => month.first_day == response.arrived_on.with_day(1)) else continue
-    months[i].tally = months[i].tally.plus(gaps.pair_in(response.comparison, subject))
+fn month_from(first_day: time.Date, responses: [Response], subject: Subject) -> Month {
+  claim result.first_day == first_day and is_month_of(result, responses, subject)
+
+  var tally = Tally {}
+  for done, response in responses {
+    invariant is_month_of(Month { first_day, tally }, responses[..done], subject)
+
+    if response.arrived_on.month == first_day.month and response.arrived_on.year == first_day.year {
+      tally = tally.plus(gaps.pair_in(response.comparison, subject))
+    }
   }
 
-  months
+  Month { first_day, tally }
+}
+
+// A month counts each guest who arrived in it and rated the subject both times, and nobody else.
+spec fn is_month_of(month: Month, responses: [Response], subject: Subject) -> Bool {
+  arrivals = responses.filter(it => {
+    it.arrived_on.year == month.first_day.year and it.arrived_on.month == month.first_day.month
+  })
+
+  gaps.is_tally_of(month.tally, arrivals, subject)
 }
 
 // Returns none if the guest wrote nothing about the subject.
 fn remark_in(response: Response, subject: Subject) -> Remark? {
+  spec before = response.comparison.expected.about(subject)
+  spec after = response.comparison.found.about(subject)
+  claim (result is none) == (before.note.is_blank() and after.note.is_blank())
+  claim if result is some(remark) {
+    remark.trip_id == response.trip_id
+      and remark.expected == before
+      and remark.found == after
+      and is_gap(remark.gap, before, after)
+  }
+
   expected = response.comparison.expected.about(subject)
   found = response.comparison.found.about(subject)
   if expected.note.is_blank() and found.note.is_blank() { return none }

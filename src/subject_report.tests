@@ -71,3 +71,17 @@ test "a subject with no reviews has an empty report" with scenarios, test_tabs {
     expect tab.is_visible("Too few reviews") and tab.count(css(".months")) == 0
   })
 }
+
+test "the chart ends with the latest month, and doesn't mix it with last year's" {
+  responses = [("2026-01-31", 1), ("2026-02-28", 2), ("2027-01-01", 4), ("2027-01-31", 5)].map(
+    ((day, found)) => Response {
+      ..gaps.on_food(:otter, 3, answers.Rating.of(found)),
+      arrived_on: time.Date.parse(day) else panic("not a date"),
+    }
+  )
+
+  months = by_month(responses, :food)
+  expect months.size == 12
+    and "{months[0].first_day} {months[11].first_day}" == "2026-02-01 2027-01-01"
+  expect months.filter_map(month => month.tally.gap()) == [-10, 15]
+}
