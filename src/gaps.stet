@@ -26,16 +26,40 @@ pub data SubjectGaps {
 }
 
 pub fn summarize(responses: [Response], subject: Subject) -> SubjectGaps {
+  claim is_summary_of(result, responses, subject)
+
   groups = sellers_in(responses)
     .map(((id, name)) => Group { id, name, tally: tally_for(responses, subject, id) })
 
   unlisted = tally_for(responses, subject, unlisted_id)
-  everyone = verdict.total(groups, unlisted)
+  everyone = tally_where(responses, subject, _ => true)
   SubjectGaps { subject, everyone, unlisted, verdict: verdict.judge(groups, unlisted), groups }
+}
+
+// Each seller has one group, with just their own guests, and the verdict is on those groups.
+pub spec fn is_summary_of(gaps: SubjectGaps, responses: [Response], subject: Subject) -> Bool {
+  gaps.subject == subject
+    and is_tally_of(gaps.everyone, responses, subject)
+    and is_tally_of(gaps.unlisted, responses.filter(it => it.group_id == unlisted_id), subject)
+    and every group in gaps.groups {
+      group.id != unlisted_id
+        and is_tally_of(group.tally, responses.filter(it => it.group_id == group.id), subject)
+    }
+    and every response in responses {
+      response.group_id == unlisted_id or any group in gaps.groups { group.id == response.group_id }
+    }
+    and gaps.groups.all_distinct(group => group.id)
+    and gaps.verdict == verdict.judge(gaps.groups, gaps.unlisted)
 }
 
 // Returns each one's id and name.
 fn sellers_in(responses: [Response]) -> List<(Text, Text)> {
+  claim result.all_distinct(it => it.0)
+  claim every seller in result { seller.0 != unlisted_id }
+  claim every response in responses {
+    response.group_id == unlisted_id or any seller in result { seller.0 == response.group_id }
+  }
+
   var names = Map.of(responses, response => (response.group_id, response.sold_by))
   _ = names.swap_remove(unlisted_id)
   var sellers = names.map((id, name) => (id, name))
@@ -43,19 +67,31 @@ fn sellers_in(responses: [Response]) -> List<(Text, Text)> {
   sellers
 }
 
-pub fn tally_for(responses: [Response], subject: Subject, group_id: Str) -> Tally {
+fn tally_for(responses: [Response], subject: Subject, group_id: Str) -> Tally {
   claim is_tally_of(result, responses.filter(it => it.group_id == group_id), subject)
 
+  tally_where(responses, subject, response => response.group_id == group_id)
+}
+
+pub fn tally_where(
+  responses: [Response],
+  subject: Subject,
+  is_wanted: fn(Response) -> Bool,
+) -> Tally {
+  claim is_tally_of(result, responses.filter(is_wanted), subject)
+
   var tally = Tally {}
-  for response in responses {
-    if response.group_id == group_id { tally = tally.plus(pair_in(response.comparison, subject)) }
+  for done, response in responses {
+    invariant is_tally_of(tally, responses[..done].filter(is_wanted), subject)
+
+    if is_wanted(response) { tally = tally.plus(pair_in(response.comparison, subject)) }
   }
 
   tally
 }
 
 // Returns a tally of one pair, or an empty one if either rating is missing.
-pub fn pair_in(comparison: Comparison, subject: Subject) -> Tally {
+fn pair_in(comparison: Comparison, subject: Subject) -> Tally {
   expected = comparison.expected.about(subject).rating else return Tally {}
   found = comparison.found.about(subject).rating else return Tally {}
   Tally { pairs: 1, expected, found }

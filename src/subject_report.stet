@@ -75,14 +75,9 @@ fn by_month(responses: [Response], subject: Subject) -> List<Month> {
 fn month_from(first_day: time.Date, responses: [Response], subject: Subject) -> Month {
   claim result.first_day == first_day and is_month_of(result, responses, subject)
 
-  var tally = Tally {}
-  for done, response in responses {
-    invariant is_month_of(Month { first_day, tally }, responses[..done], subject)
-
-    if response.arrived_on.month == first_day.month and response.arrived_on.year == first_day.year {
-      tally = tally.plus(gaps.pair_in(response.comparison, subject))
-    }
-  }
+  tally = gaps.tally_where(responses, subject, it => {
+    it.arrived_on.year == first_day.year and it.arrived_on.month == first_day.month
+  })
 
   Month { first_day, tally }
 }
