@@ -1,4 +1,5 @@
 // The managers' reports. They're made only from reviewed trips, so they show nothing that's sealed.
+import time
 import server/backend { Now, Staff, User }
 import ../share/answers { Subject }
 import ../share/lodge_time { lodge_date }
@@ -8,11 +9,20 @@ import ./access
 import ./account
 import ./agents
 import ./gaps { Response, SubjectGaps }
-import ./state { State }
+import ./state { State, Trip }
 
 pub data Overview { review_count: Int, subjects: List<SubjectGaps> }
 
 export query overview(manager: Staff, db: State, now: Now, period: Period) -> Overview {
+  spec all = responses_in(db, manager, period, now)
+  claim if succeeds {
+    result.review_count == all.size and result.subjects.size == 4
+  }
+
+  claim if succeeds {
+    every i, summary in result.subjects { gaps.is_summary_of(summary, all, Subject.all[i]) }
+  }
+
   responses = responses_in(db, manager, period, now)
   Overview {
     review_count: responses.size,
@@ -22,20 +32,60 @@ export query overview(manager: Staff, db: State, now: Now, period: Period) -> Ov
 
 // The earliest arrival is first.
 pub fn responses_in(db: State, manager: Staff, period: Period, now: Moment) -> List<Response> {
-  var responses = List<Response>()
-  for (id, trip) in access.trips_at(db, manager, :reviewed) {
-    if not period.includes(trip.arrives_on, lodge_date(now)) { continue }
-    responses.push(Response {
-      trip_id: id,
-      guest: account.name_of(db, trip.guest_id),
-      arrived_on: trip.arrives_on,
-      group_id: trip.seller?.group_id() else unlisted_id,
-      sold_by: agents.sold_by(db, trip),
-      comparison: access.comparison(db, User.of_staff(manager), id)
-        else panic("a reviewed trip has a review"),
-    })
+  spec today = lodge_date(now)
+
+  // Each is a reviewed trip of this period, with its own two forms, its own day and its own seller.
+  claim every response in result {
+    db.trips.row(response.trip_id) is some(trip)
+      and trip.stage is :reviewed
+      and period.includes(trip.arrives_on, today)
+      and access.is_saved_pair(db, response.trip_id, response.comparison)
+      and response.arrived_on == trip.arrives_on
+      and response.group_id == match trip.seller {
+        some(:agent(id)) => id
+        some(:direct) => "direct"
+        else => "unlisted"
+      }
   }
 
-  responses.sort_by(response => response.arrived_on)
-  responses
+  // None is left out, or counted twice.
+  claim every id, trip in db.trips.contents() {
+    if trip.stage is :reviewed and period.includes(trip.arrives_on, today) {
+      any response in result { response.trip_id == id }
+    }
+  }
+
+  claim result.all_distinct(response => response.trip_id)
+  claim every i in 1..result.size { result[i - 1].arrived_on <= result[i].arrived_on }
+
+  trips_in(db, manager, period, lodge_date(now)).map(((id, trip)) => Response {
+    trip_id: id,
+    guest: account.name_of(db, trip.guest_id),
+    arrived_on: trip.arrives_on,
+    group_id: trip.seller?.group_id() else unlisted_id,
+    sold_by: agents.sold_by(db, trip),
+    comparison: access.comparison(db, User.of_staff(manager), id)
+      else panic("a reviewed trip has a review"),
+  })
+}
+
+fn trips_in(db: State, manager: Staff, period: Period, today: time.Date) -> List<(Text, Trip)> {
+  claim every row in result {
+    db.trips.row(row.0) == some(row.1)
+      and row.1.stage is :reviewed
+      and period.includes(row.1.arrives_on, today)
+  }
+
+  claim every id, trip in db.trips.contents() {
+    if trip.stage is :reviewed and period.includes(trip.arrives_on, today) {
+      any row in result { row.0 == id }
+    }
+  }
+
+  claim result.all_distinct(row => row.0)
+  claim every i in 1..result.size { result[i - 1].1.arrives_on <= result[i].1.arrives_on }
+
+  access.trips_at(db, manager, :reviewed)
+    .filter(((_, trip)) => period.includes(trip.arrives_on, today))
+    .sorted_by(((_, trip)) => trip.arrives_on)
 }

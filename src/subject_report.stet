@@ -41,6 +41,19 @@ export query read(
   seller: Text?,
   page: u16,
 ) -> SubjectReport {
+  spec all = report.responses_in(db, manager, period, now)
+  spec chosen = all.filter(it => seller is none or it.group_id == seller)
+  claim if succeeds { gaps.is_summary_of(result.gaps, all, subject) }
+  claim if succeeds {
+    every month in result.months { is_month_of(month, chosen, subject) }
+  }
+
+  claim if succeeds {
+    every remark in result.remarks {
+      any response in chosen { is_remark_of(remark, response, subject) }
+    }
+  }
+
   var responses = report.responses_in(db, manager, period, now)
   summary = gaps.summarize(responses, subject)
   responses.retain(response => seller is none or response.group_id == seller)
@@ -93,15 +106,10 @@ spec fn is_month_of(month: Month, responses: [Response], subject: Subject) -> Bo
 
 // Returns none if the guest wrote nothing about the subject.
 fn remark_in(response: Response, subject: Subject) -> Remark? {
-  spec before = response.comparison.expected.about(subject)
-  spec after = response.comparison.found.about(subject)
-  claim (result is none) == (before.note.is_blank() and after.note.is_blank())
-  claim if result is some(remark) {
-    remark.trip_id == response.trip_id
-      and remark.expected == before
-      and remark.found == after
-      and is_gap(remark.gap, before, after)
-  }
+  claim (result is none)
+    == (response.comparison.expected.about(subject).note.is_blank()
+      and response.comparison.found.about(subject).note.is_blank())
+  claim if result is some(remark) { is_remark_of(remark, response, subject) }
 
   expected = response.comparison.expected.about(subject)
   found = response.comparison.found.about(subject)
@@ -115,4 +123,11 @@ fn remark_in(response: Response, subject: Subject) -> Remark? {
     found,
     gap: response.comparison.gap(subject),
   }
+}
+
+spec fn is_remark_of(remark: Remark, response: Response, subject: Subject) -> Bool {
+  remark.trip_id == response.trip_id
+    and remark.expected == response.comparison.expected.about(subject)
+    and remark.found == response.comparison.found.about(subject)
+    and is_gap(remark.gap, before: remark.expected, after: remark.found)
 }
