@@ -13,12 +13,30 @@ import server/http
 import server/private_rows
 import server/saved_state
 import ./access
+import ./desk
 import ./people
+import ./plans
+import ./report
 import ./routes
+import ./secrecy
+import ./spreadsheet
 import ./state { database }
+import ./subject_report
+import ./trips
 
 // Nothing else can look inside a guest's answers, and these say exactly whom they show them to.
 claim never uses private_rows.read_as except [access.expectations, access.comparison]
+
+// No other route reaches those two, and nor does any mail. secrecy.stet has a proof for each of
+// these.
+claim never uses private_rows.read_as except [
+  trips.mine,
+  plans.revise,
+  desk.review,
+  report.overview,
+  subject_report.read,
+  spreadsheet.all_reviews,
+]
 
 fn main() {
   system.private_file_modes()  // so that this machine's other users can't read what it saves

@@ -7,15 +7,17 @@ import server/verbs { Verbs }
 import ../share/answers { Subject }
 import ./gaps { Response }
 import ./report
-import ./state { database }
+import ./state { database, State }
 
 pub fn add_download(edit router: backend.Router) {
   router.read("GET /reviews.csv", (manager: Staff, request: Request) => {
     now = Clock.now()
-    database.read(request, db => {
-      sheets.download("reviews.csv", sheet_of(report.responses_in(db, manager, :ever, now)))
-    })
+    database.read(request, db => sheets.download("reviews.csv", all_reviews(db, manager, now)))
   })
+}
+
+pub fn all_reviews(db: State, manager: Staff, now: Moment) -> csv.Writer {
+  sheet_of(report.responses_in(db, manager, :ever, now))
 }
 
 // There's a row for each subject of each trip. A gap is blank unless both ratings are there.

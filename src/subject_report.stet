@@ -41,20 +41,35 @@ export query read(
   seller: Text?,
   page: u16,
 ) -> SubjectReport {
-  spec all = report.responses_in(db, manager, period, now)
-  spec chosen = all.filter(it => seller is none or it.group_id == seller)
-  claim if succeeds { gaps.is_summary_of(result.gaps, all, subject) }
-  claim if succeeds {
-    every month in result.months { is_month_of(month, chosen, subject) }
-  }
+  spec responses = report.responses_in(db, manager, period, now)
+  claim if succeeds { is_report_on(result, responses, subject, seller) }
 
-  claim if succeeds {
-    every remark in result.remarks {
+  report_on(report.responses_in(db, manager, period, now), subject, seller, page)
+}
+
+// The groups are of all the responses, and the months and the remarks are of the chosen seller's.
+spec fn is_report_on(
+  shown: SubjectReport,
+  responses: [Response],
+  subject: Subject,
+  seller: Text?,
+) -> Bool {
+  chosen = responses.filter(it => seller is none or it.group_id == seller)
+  gaps.is_summary_of(shown.gaps, responses, subject)
+    and every month in shown.months { is_month_of(month, chosen, subject) }
+    and every remark in shown.remarks {
       any response in chosen { is_remark_of(remark, response, subject) }
     }
-  }
+}
 
-  var responses = report.responses_in(db, manager, period, now)
+fn report_on(
+  take responses: List<Response>,
+  subject: Subject,
+  seller: Text?,
+  page: u16,
+) -> SubjectReport {
+  claim is_report_on(result, old responses, subject, seller)
+
   summary = gaps.summarize(responses, subject)
   responses.retain(response => seller is none or response.group_id == seller)
 
