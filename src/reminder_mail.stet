@@ -6,14 +6,19 @@ import server/jobs
 import server/mail
 import ../share/stages { Stage }
 import ./mail_settings { Mailer }
-import ./state { database }
+import ./state { database, State, Trip }
 
 // Each job holds a trip's id.
 data Reminders {}
 
 Reminders is jobs.Queue { name = "reminders" }
 
-pub fn queue(edit tx: Tx, trip_id: Str) { Reminders {}.add(edit tx, "lodge", trip_id) }
+// This replaces any that's still waiting for the trip, so that an outage doesn't end in a pile of
+// them.
+pub fn queue(edit tx: Tx, trip_id: Str) {
+  Reminders {}.remove_for(edit tx, trip_id)
+  Reminders {}.add(edit tx, trip_id, trip_id)
+}
 
 // Sends them until the server stops. `account_mail.send_links` logs what's wrong with the settings.
 pub fn send_queued() {
@@ -27,10 +32,27 @@ table wording(stage: Stage) -> (Str, Str) {
   else      => ("What did you find at the lodge?", "Now that you've stayed, tell us what you found.")
 }
 
+// The guest may have answered, canceled or arrived since their reminder was queued. An arrival
+// clears `mailed_on`, so a reminder from before it isn't taken for one about the review.
+fn trip_to_remind(db: State, trip_id: Str) -> Trip? {
+  spec saved = db.trips.row(trip_id)
+  spec has_answered =
+    saved?.stage == :reviewed or (saved?.stage == :upcoming and db.expectations.has(trip_id))
+  claim result == if has_answered or saved?.mailed_on is none { none } else { saved }
+
+  trip = try db.trips.get(trip_id)
+  if db.awaits_answers(trip_id) and trip.mailed_on is not none { trip } else { none }
+}
+
 fn send(mailer: Mailer, site_url: Href, trip_id: Str) {
-  // The guest may have answered or canceled since this was queued.
-  if not database.state().awaits_answers(trip_id) { return }
-  trip = database.state().trips.get(trip_id) else return
+  // Each try looks again, and asks for what that trip's stage needs.
+  claim before mail.try_send(_, sent) {
+    any trip_to_remind(_, id) returned found {
+      id == trip_id and found is some(due) and sent.subject == wording(due.stage).0
+    }
+  }
+
+  trip = trip_to_remind(database.state(), trip_id) else return
   member = database.members().get(trip.guest_id) else return
   address = smtp.Address.parse_international(member.name)
     else fail jobs.give_up(error.other("a guest's address can't be read"))
