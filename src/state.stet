@@ -101,6 +101,16 @@ pub State is saved_state.Stored {
     )
     proved require kept_agents
 
+    kept_sellers = tx.keeps_rule(
+      "a trip only names an agent who's on the list",
+      trips.all_new_values(
+        before.trips,
+        trip => trip.seller,
+        seller => seller is not some(:agent(id)) or agents.has(id),
+      ),
+    )
+    proved require kept_sellers
+
     kept_guests = tx.keeps_rule(
       "a trip stays its guest's, and no other guest changes it",
       trips.all_changes(before.trips, (_, was, now) => keeps_guest(was, now, tx)),
@@ -134,6 +144,12 @@ pub State is saved_state.Stored {
       }),
     )
     proved require kept_own
+
+    kept_deleted = tx.keeps_rule(
+      "a trip that's removed takes its expectations with it",
+      trips.all_changes(before.trips, (id, _, now) => now is not none or not expectations.has(id)),
+    )
+    proved require kept_deleted
 
     kept_reviews = tx.keeps_rule(
       "only its guest reviews a trip, after arrival and for good",

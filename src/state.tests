@@ -59,11 +59,17 @@ test "only a manager changes the agents, and none is removed" {
   expect not is_allowed("mia", db => db.agents.remove("otter"))
 }
 
+test "a trip only names an agent who's on the list" {
+  stage = each(Stage.all)
+  expect is_allowed("mia", db => set_seller(edit db, stage, :agent("otter")))
+  expect not is_allowed("mia", db => set_seller(edit db, stage, :agent("made-up")))
+}
+
 test "a trip stays its guest's, and no other guest changes it" {
   expect is_allowed(each("ann", "mia"), db => set_stage(edit db, "new", :upcoming))
   expect not is_allowed("bo", db => set_stage(edit db, "new", :upcoming))
   expect not is_allowed("bo", db => set_seller(edit db, :upcoming, :direct))
-  expect not is_allowed("bo", db => db.trips.remove("upcoming"))
+  expect not is_allowed("bo", db => db.remove_trip("upcoming"))
 
   taken = Trip { ..anns_trip(:upcoming), guest_id: "bo" }
   expect not is_allowed(each("ann", "bo", "mia"), db => db.trips.put("upcoming", taken))
@@ -77,6 +83,7 @@ test "only a manager marks an arrival, and nobody undoes one" {
   expect not is_allowed(anyone, db => set_stage(edit db, "new", :arrived))
   expect not is_allowed(anyone, db => set_stage(edit db, id, :upcoming))
   expect not is_allowed(anyone, db => db.trips.remove(id))
+  expect not is_allowed(anyone, db => db.remove_trip(id))
 }
 
 test "a trip doesn't count as reviewed, and so unseal, without a review" {
@@ -109,6 +116,12 @@ test "only its guest writes a trip's expectations, and they only go with the tri
     db.trips.remove("upcoming")
     db.expectations.remove("upcoming")
   })
+}
+
+test "a trip that's removed takes its expectations with it" {
+  anyone = each("ann", "mia")
+  expect is_allowed(anyone, db => db.remove_trip("upcoming"))
+  expect not is_allowed(anyone, db => db.trips.remove("upcoming"))
 }
 
 test "only its guest reviews a trip, after arrival and for good" {
