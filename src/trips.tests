@@ -1,3 +1,5 @@
+import calls { Edit }
+import tasks
 import test_tabs { BrowserTab, css }
 import server/scenarios { anonymous, kill, start, wait }
 import ./account { joined, signed_in }
@@ -126,5 +128,40 @@ test "a guest who becomes a manager still can't see what's sealed" with scenario
     promoted = signed_in("ann")
     expect promoted.send(Server.trips.mine())[0].progress is :arrived
     expect promoted.send(Server.desk.review(id)) fails e and e.kind is :not_found
+  })
+}
+
+test "when two reviews of a trip are sent at once, the one that's accepted is the one that's kept"
+    with scenarios {
+  play(() => {
+    (ann, manager) = (joined("ann"), signed_in("admin"))
+    id = desk.arrived_on(ann, manager, plan_for(rated(3, 3, 3, 3)))
+    reviews = [rated(1, 1, 1, 1), rated(5, 5, 5, 5)]
+    replies = simulate(
+      only: [],
+      () => tasks.map(reviews, found => ann.post_call(Server.trips.review(id, found))),
+    )
+    expect replies.map(reply => reply.status()).sorted() == [200, 400]
+    accepted = if replies[0].status() == 200 { 0 } else { 1 }
+    expect manager.send(Server.desk.review(id)).comparison.found == reviews[accepted]
+  })
+}
+
+test "when a save races the arrival, it's locked in only if the guest was told that it's saved"
+    with scenarios {
+  play(() => {
+    (ann, manager) = (joined("ann"), signed_in("admin"))
+    (first, second) = (plan_for(rated(3, 3, 3, 3)), plan_for(rated(5, 5, 5, 5)))
+    id = ann.send(Server.plans.start(first))
+    racing = [
+      ann.new_call(Server.plans.revise(id, Edit.of(first, second))),
+      manager.new_call(Server.desk.mark_arrived(desk.seen_booking(manager, id))),
+    ]
+
+    replies = simulate(only: [], () => tasks.map(racing, call => call.send()))
+    expect replies[0].status() is 200 | 400 and replies[1].status() == 200
+    ann.send(Server.trips.review(id, rated(1, 1, 1, 1)))
+    locked = if replies[0].status() == 200 { second } else { first }
+    expect manager.send(Server.desk.review(id)).comparison.expected == locked.expected
   })
 }
