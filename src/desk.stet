@@ -77,7 +77,11 @@ export query review(manager: Staff, db: State, id: Text) -> Review {
 // This locks and seals the guest's expectations. Today becomes the trip's date.
 export mutation mark_arrived(manager: Staff, edit db: State, edit tx: Tx, seen: Seen<Booking>) {
   // With no `mailed_on`, a reminder that's still waiting is dropped.
-  claim if succeeds { db.trips.row(seen.value.id) is some(saved) and saved.stage is :arrived and saved.mailed_on is none }
+  claim if succeeds {
+    db.trips.row(seen.value.id) is some(saved)
+      and saved.stage is :arrived
+      and saved.mailed_on is none
+  }
 
   trip = upcoming_as_seen(db, manager, seen)
   arrived = Trip { ..trip, stage: :arrived, arrives_on: lodge_date(tx.now), mailed_on: none }

@@ -93,7 +93,9 @@ pub State is saved_state.Stored {
     is_manager = is_by_manager(tx)
 
     only_own_name = names.all_changes(before.names, (member_id, _, _) => member_id == tx.user_id)
-    tx.guard_rule("only a manager can set someone else's name", only_own_name or is_manager)
+    kept_names =
+      tx.keeps_rule("only a manager can set someone else's name", only_own_name or is_manager)
+    proved require kept_names
 
     kept_agents = tx.keeps_rule(
       "only a manager changes the agents, and none is removed",
