@@ -1,6 +1,6 @@
 // Rule 4 on a page that was opened before the arrival, and so already has the expectations.
 import calls { Edit }
-import test_tabs { BrowserTab, css }
+import test_tabs { BrowserTab, TabStorageArea, css }
 import server/scenarios { TestClient, becomes_true, consistently, kill, start, wait }
 import ./account { joined, signed_in }
 import ./desk { arrive }
@@ -44,6 +44,18 @@ test "an unsaved edit isn't quoted after the arrival, and the guest is told that
     arrive(signed_in("admin"), trip_id)
     expect becomes_true(15s, () => tab.screen().contains("may not have been saved"))
     check_sealed(tab)
+  })
+}
+
+test "nothing that's typed in the form is stored on the device" with scenarios, test_tabs {
+  play(() => {
+    Editing { tab, .. } = start_editing()
+    wait(5s)
+    tab.hide()
+    for area in TabStorageArea.all {
+      stored = tab.stored_keys(area).filter_map(key => tab.stored(area, key))
+      expect not stored.any(text => text.contains("Piranha"))
+    }
   })
 }
 
