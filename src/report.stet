@@ -85,7 +85,8 @@ fn trips_in(db: State, manager: Staff, period: Period, today: time.Date) -> List
   claim result.all_distinct(row => row.0)
   claim every i in 1..result.size { result[i - 1].1.arrives_on <= result[i].1.arrives_on }
 
-  access.trips_at(db, manager, :reviewed)
-    .filter(((_, trip)) => period.includes(trip.arrives_on, today))
-    .sorted_by(((_, trip)) => trip.arrives_on)
+  var trips = access.trips_at(db, manager, :reviewed)
+  trips.retain(((_, trip)) => period.includes(trip.arrives_on, today))
+  trips.sort_by(((_, trip)) => trip.arrives_on)
+  trips
 }
