@@ -96,8 +96,13 @@ pub fn overview_keeps(
   claim result
 
   if not secret.is_kept_from_managers(db) { return proof_only(true) }
+  responses = report.responses_in(db, manager, period, now)
   before = outcome(() => report.overview(manager, db, now, period))
   secret.put_in(edit db)
+
+  // The report is made from these alone.
+  responses_after = report.responses_in(db, manager, period, now)
+  prove identical(responses, responses_after)
   after = outcome(() => report.overview(manager, db, now, period))
   proof_only(identical(before, after))
 }
