@@ -22,31 +22,40 @@ Start reading at src/state.stet, which has the data and its rules, and src/acces
 
 ## What's proved
 
-For every change that the server can make, taking the store's own code on trust:
+The proofs take Stet's store and sign-in on trust, and are about calls that return. They say nothing of timing or panics, or of rows that another release saved.
+
+**Saved data,** for every change that the server can make. These are also checked at each change.
 - Only a manager marks a guest as arrived, and that's never undone.
 - After arrival, expectations never change, and the trip can't be removed or given another date or agent. A manager can only say which agent a typed name meant.
 - Only a trip's guest writes its expectations and its review. The review comes after arrival, and is never changed or removed.
-- Only a manager changes the list of agents.
+- Removing a trip deletes its expectations.
+- Only a manager changes the list of agents, or someone else's name. No agent is removed, and a trip is only given one who's on the list.
 
-Only two functions can look inside saved answers, and for those:
-- Nobody gets a trip's expectations between its arrival and its review.
-- Before arrival only its guest gets them. After the review, its guest and the managers get both sets of answers, and nobody else does.
+**Answers**
+- Expectations and reviews are saved just as they're sent. A guest's review of their own trip is accepted if they've arrived, haven't reviewed it, and have rated something. That the other calls accept valid requests is only tested.
+- Nobody gets a trip's expectations between its arrival and its review. Before arrival only its guest gets them. After the review, its guest and the managers get both sets of answers, and nobody else does.
+- The answers that are sent for a trip are the ones that were saved for it, with the expectations as "expected" and the review as "found".
+- Only six routes can look inside saved answers, and no mail can. For those six, no reply or refusal depends on answers that the caller may not see (src/secrecy.stet). Managers can tell whether a guest has answered. Any code could still compare a saved row with an exact guess, and that no other route does is only tested.
 
-That each query asks for the person who's signed in is only tested.
+**Gaps,** as the server sends them
+- A report is made from each reviewed trip of its period, just once, under its own agent. Where a period begins, the lodge's date, and the names that are shown are only tested.
+- The totals for a subject, for each agent and for each month come from just those guests who rated it both times on one trip. An average is right to the nearest tenth. Which months are shown is only tested.
+- One guest's gap is found minus expected, and there's none unless they rated the subject both times. That holds for the side-by-side cards, the remarks and a row of the spreadsheet. Which remarks are listed, and putting the rows into the file, are only tested.
+- The lodge is never blamed while an agent with three or more reviews has a gap of zero or better.
+- An agent is never accused on fewer than three reviews, or while another agent's guests count as let down too. Their rounded gap has to be at least 0.5 worse than everyone else's together, which is at least 0.4 before rounding.
 
-For the arithmetic:
-- An agent's totals for a subject come from just those of their guests who rated it both times, and an average is right to the nearest tenth. Picking the period's reviews, finding their agents and reading the right subject from a form are only tested.
-- The lodge is never blamed while an agent with three or more reviews has a gap of zero or better. An agent is never accused on fewer than three reviews, or while another agent's guests count as let down too.
+**Reminders**
+- Each try to send one first looks at the trip, and sends nothing if it has gone, if its guest has answered, or if they've arrived and haven't been reminded since. A mail that's already on its way to the relay isn't called back, and invitations aren't covered. That a reminder which is still wanted arrives, and replaces an earlier one, is only tested.
 
 ## What's only tested
 
-Everything else, including all of the page: the figures, lists and drawings on each screen, the months, mail, the spreadsheet, and that guests are refused the managers' calls. The tests also cover stale screens, two managers acting at once, lost replies and crashes. One plays a scene twice with different sealed expectations, and fails if any reply lets the guest, a manager or a stranger tell which. Dropping a reminder that's answered while it waits to be sent is neither proved nor tested.
+Everything else, including all of the page: how each screen picks, words and draws its figures. So are the other mail, and that guests are refused the managers' calls. The tests also cover stale screens, lost replies, crashes, and races between two managers, between two reviews, and between a save and the arrival. One plays a scene twice with different sealed expectations, and fails if any reply lets the guest, a manager or a stranger tell which.
 
 ## Where the seal stops
 
-The server never sends expectations between an arrival and its review. A page that was opened earlier already has them, and it's only tested that it takes them off the screen when it hears of the arrival, doesn't quote an unsaved edit, and covers them while it's offline or can't reach the server.
+The server never sends expectations between an arrival and its review. A page that was opened earlier already has them, and it's only tested that it takes them off the screen when it hears of the arrival, doesn't quote or store an unsaved edit, and covers them while it's offline or can't reach the server (site/src/seal.stet).
 
-That page still shows them until it notices. That's one round trip after Back, after reconnecting or after its tab is shown again, and about 40 seconds if its connection dies with no sign. Covered answers stay in its memory, where a browser's developer tools can read them, and nothing stops a guest from keeping a copy before they arrive.
+That page still shows them until it notices. That takes one round trip after Back, after reconnecting or after its tab is shown again, a few seconds if the server refuses connections, and about 40 if the line dies with no sign. Covered answers stay in its memory, where a browser's developer tools can read them, and nothing stops a guest from keeping a copy before they arrive.
 
 ## Stet's parts
 

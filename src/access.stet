@@ -36,7 +36,9 @@ pub fn any_trip(db: State, _manager: Staff, id: Str) -> Trip {
 
 pub fn trips_at(db: State, _manager: Staff, stage: Stage) -> List<(Text, Trip)> {
   claim every row in result { db.trips.row(row.0) == some(row.1) and row.1.stage == stage }
-  claim every id, trip in db.trips.contents() { if trip.stage == stage { result.has((id, trip)) } }
+  claim every id, trip in db.trips.contents() {
+    if trip.stage == stage { result.has((id, trip)) }
+  }
 
   db.trips.all_with_key(it => it.stage, stage.name).to_list()
 }
