@@ -1,5 +1,6 @@
 import test_tabs { css }
-import server/scenarios
+import server/scenarios { TestClient }
+import ../share/sellers { Seller }
 import ./account { joined, signed_in }
 import ./main { play }
 import ./plans { own_plan, plan_for, rated }
@@ -40,5 +41,30 @@ test "a name is assigned once, to an agent who exists, and only by a manager" wi
     manager.send(Server.unlisted.assign("Ibis", none))
     expect manager.send(Server.unlisted.assign("Ibis", none)) fails e
       and e.message == "“Ibis” has already been dealt with."
+  })
+}
+
+// Takes three guests through a trip. They expect 3 of everything, and find `found`.
+fn three_stays(manager: TestClient, family: Str, seller: Seller, found: Int) {
+  for number in 1..=3 {
+    stay(manager, "{family}{number}", seller, rated(3, 3, 3, 3), rated(found, found, found, found))
+  }
+}
+
+fn first_verdict(manager: TestClient) -> Text {
+  copy manager.open_tab("/gaps").texts(css(".verdict"))[0]
+}
+
+// Ibis's and Toucan's guests are shown together, where the two averages cancel out.
+test "a typed agent's three reviews count against a verdict, whoever else typed a name"
+    with scenarios, test_tabs {
+  play(() => {
+    // These would be the lodge's fault, Otter's fault and nobody's.
+    (otter, ibis, toucan) = each((1, 4, 1), (1, 5, 1), (3, 5, 1))
+    manager = signed_in("admin")
+    three_stays(manager, "ann", :agent(manager.send(Server.agents.add("Otter Tours"))), otter)
+    three_stays(manager, "bo", :unlisted("Ibis"), ibis)
+    three_stays(manager, "cy", :unlisted("Toucan"), toucan)
+    expect first_verdict(manager) == "Mixed"
   })
 }
