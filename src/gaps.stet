@@ -6,12 +6,13 @@ import ../share/sellers { unlisted_id }
 import ../share/tally { Tally }
 import ../share/verdict { Group, Verdict }
 
-// One reviewed trip.
+// One reviewed trip. `typed_name` tells the unlisted agents apart, and is empty for other sellers.
 pub data Response {
   trip_id: Text,
   guest: Text,
   arrived_on: time.Date,
   group_id: Text,
+  typed_name: Text,
   sold_by: Text,
   comparison: Comparison,
 }
@@ -50,6 +51,37 @@ pub spec fn is_summary_of(gaps: SubjectGaps, responses: [Response], subject: Sub
     }
     and gaps.groups.all_distinct(group => group.id)
     and gaps.verdict == verdict.judge(gaps.groups, gaps.unlisted)
+    and every response in responses { is_fair_to(response, gaps.verdict, responses, subject) }
+}
+
+// Rule 9, for the seller of this response, whether they were chosen or typed. Their guests are
+// found in the reviews themselves, so it makes no difference how a report groups them.
+spec fn is_fair_to(
+  response: Response,
+  judged: Verdict,
+  responses: [Response],
+  subject: Subject,
+) -> Bool {
+  is_let_down = are_let_down_by(responses.filter(it => has_same_seller(it, response)), subject)
+  match judged {
+    :lodge => is_let_down != false
+    :oversold(accused) => is_let_down != true or response.group_id == accused.id
+    :fine => is_let_down != true
+    else => true
+  }
+}
+
+spec fn has_same_seller(one: Response, other: Response) -> Bool {
+  one.group_id == other.group_id
+    and (one.group_id != unlisted_id or one.typed_name == other.typed_name)
+}
+
+// Whether they're let down, or none if fewer than three rated the subject both times.
+spec fn are_let_down_by(guests: [Response], subject: Subject) -> Bool? {
+  paired = guests.filter(it => is_rated_twice(it, subject))
+  expected = paired.sum(it => it.comparison.expected.about(subject).rating else 0)
+  found = paired.sum(it => it.comparison.found.about(subject).rating else 0)
+  if paired.size < 3 { none } else { 100 * (expected - found) >= 45 * paired.size }
 }
 
 // Returns each one's id and name.

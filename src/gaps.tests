@@ -9,8 +9,16 @@ pub fn on_food(who: Who, expected: Rating?, found: Rating?) -> Response {
     found: Answers { food: Answer { rating: found }, rooms: Answer { rating: 1 } },
   }
 
-  (group_id, sold_by) = (who.name, who.name)
-  Response { trip_id: "", guest: "", arrived_on: march(1), group_id, sold_by, comparison }
+  (group_id, typed_name, sold_by) = (who.name, "", who.name)
+  Response {
+    trip_id: "",
+    guest: "",
+    arrived_on: march(1),
+    group_id,
+    typed_name,
+    sold_by,
+    comparison,
+  }
 }
 
 test "one guest's expectation is never set against another's review" {

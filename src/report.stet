@@ -1,5 +1,6 @@
 // The managers' reports. They're made only from reviewed trips, so they show nothing that's sealed.
 import time
+import unicode
 import server/backend { Now, Staff, User }
 import ../share/answers { Subject }
 import ../share/lodge_time { lodge_date }
@@ -46,6 +47,7 @@ pub fn responses_in(db: State, manager: Staff, period: Period, now: Moment) -> L
         some(:direct) => "direct"
         else => "unlisted"
       }
+      and if trip.seller is some(:unlisted(name)) { response.typed_name == unicode.name_key(name) }
   }
 
   // None is left out, or counted twice.
@@ -63,6 +65,7 @@ pub fn responses_in(db: State, manager: Staff, period: Period, now: Moment) -> L
     guest: account.name_of(db, trip.guest_id),
     arrived_on: trip.arrives_on,
     group_id: trip.seller?.group_id() else unlisted_id,
+    typed_name: if trip.seller is some(:unlisted(name)) { unicode.name_key(name) } else { "" },
     sold_by: agents.sold_by(db, trip),
     comparison: access.comparison(db, User.of_staff(manager), id)
       else panic("a reviewed trip has a review"),
