@@ -43,6 +43,7 @@ Gaps
 - Each agent with three or more reviews of a subject is a group. All other guests make one more group, if there are three of them.
 - It's "Work at the lodge" if there are two or more groups, and all are let down.
 - It's "Likely oversold" if there are two or more groups, just one agent's is let down, and their gap is at least 0.5 worse than everyone else's together.
+- Three reviews under one typed name can only hold a verdict back. It's "Mixed" instead if those guests aren't let down and the lodge would be blamed, or if they are and another agent or nobody would be.
 - Other disappointments are "Mixed", or "Too early to say why" if there's too little to compare.
 - Periods and months go by the day of arrival. The chart shows at most 12 months, and the spreadsheet covers all time.
 

@@ -41,7 +41,7 @@ The proofs take Stet's store and sign-in on trust, and are about calls that retu
 - A report is made from each reviewed trip of its period, just once, under its own agent. Where a period begins, the lodge's date, and the names that are shown are only tested.
 - The totals for a subject, for each agent and for each month come from just those guests who rated it both times on one trip. An average is right to the nearest tenth. Which months are shown is only tested.
 - One guest's gap is found minus expected, and there's none unless they rated the subject both times. That holds for the side-by-side cards, the remarks and a row of the spreadsheet. Which remarks are listed, and putting the rows into the file, are only tested.
-- The lodge is never blamed while an agent with three or more reviews has a gap of zero or better.
+- The lodge is never blamed while an agent has three or more reviews and their guests aren't let down. A subject is never called fine while they are. Here and in the next line, a name that guests typed counts as an agent, and each spelling as a different one.
 - An agent is never accused on fewer than three reviews, or while another agent's guests count as let down too. Their rounded gap has to be at least 0.5 worse than everyone else's together, which is at least 0.4 before rounding.
 
 **Reminders**

@@ -36,7 +36,8 @@ pub fn judge(groups: [Group], unlisted: Tally) -> Verdict {
   // Nobody is sent to mend what pleases some agent's guests.
   claim if result is :lodge {
     every group in groups {
-      group.tally.pairs < 3 or group.tally.found < group.tally.expected
+      group.tally.pairs < 3
+        or (group.tally.is_let_down() and group.tally.found < group.tally.expected)
     }
   }
 
@@ -53,7 +54,10 @@ pub fn judge(groups: [Group], unlisted: Tally) -> Verdict {
   claim if result is :oversold(accused) { is_truly_worse(accused.tally, total(groups, unlisted)) }
 
   // No disappointment is reported as fine.
-  claim if result is :fine { unhappy == 0 and not total(groups, unlisted).is_let_down() }
+  claim if result is :fine {
+    every group in groups { not group.tally.is_let_down() }
+      and not total(groups, unlisted).is_let_down()
+  }
 
   (everyone, rest) = (total(groups, unlisted), the_rest(groups, unlisted))
   let_down = groups.filter(group => group.tally.is_let_down())
@@ -72,6 +76,15 @@ pub fn judge(groups: [Group], unlisted: Tally) -> Verdict {
   }
 
   :mixed
+}
+
+// Whether the guests of one more agent, who has no group, say otherwise.
+pub fn Verdict.is_disputed_by(self, guests: Tally) -> Bool {
+  match self {
+    :lodge => guests.has_enough() and not guests.is_let_down()
+    :oversold(_) | :fine => guests.is_let_down()
+    :too_few | :unclear | :mixed => false
+  }
 }
 
 // Their gap, as it's shown, is at least 0.5 worse than everyone else's together.

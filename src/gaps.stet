@@ -34,11 +34,23 @@ pub fn summarize(responses: [Response], subject: Subject) -> SubjectGaps {
 
   unlisted = tally_for(responses, subject, unlisted_id)
   everyone = tally_where(responses, subject, _ => true)
-  SubjectGaps { subject, everyone, unlisted, verdict: verdict.judge(groups, unlisted), groups }
+  judged = verdict.judge(groups, unlisted)
+  prove every response in responses {
+    response.group_id == unlisted_id or is_fair_to(response, judged, responses, subject)
+  } by {
+    groups_are_heard(response, groups, unlisted, responses, subject)
+  }
+
+  // A typed name may be a misspelling, so its guests can only hold a verdict back.
+  shown: Verdict = if is_disputed(judged, responses, subject) { :mixed } else { judged }
+  SubjectGaps { subject, everyone, groups, unlisted, verdict: shown }
 }
 
-// Each seller has one group, with just their own guests, and the verdict is on those groups.
+// Each seller has one group, with just their own guests. The verdict is the one on those groups,
+// unless that would be unfair to someone.
 pub spec fn is_summary_of(gaps: SubjectGaps, responses: [Response], subject: Subject) -> Bool {
+  judged = verdict.judge(gaps.groups, gaps.unlisted)
+  is_fair = every response in responses { is_fair_to(response, judged, responses, subject) }
   gaps.subject == subject
     and is_tally_of(gaps.everyone, responses, subject)
     and is_tally_of(gaps.unlisted, responses.filter(it => it.group_id == unlisted_id), subject)
@@ -50,8 +62,7 @@ pub spec fn is_summary_of(gaps: SubjectGaps, responses: [Response], subject: Sub
       response.group_id == unlisted_id or any group in gaps.groups { group.id == response.group_id }
     }
     and gaps.groups.all_distinct(group => group.id)
-    and gaps.verdict == verdict.judge(gaps.groups, gaps.unlisted)
-    and every response in responses { is_fair_to(response, gaps.verdict, responses, subject) }
+    and gaps.verdict == if is_fair { judged } else { :mixed }
 }
 
 // Rule 9, for the seller of this response, whether they were chosen or typed. Their guests are
@@ -84,6 +95,60 @@ spec fn are_let_down_by(guests: [Response], subject: Subject) -> Bool? {
   if paired.size < 3 { none } else { 100 * (expected - found) >= 45 * paired.size }
 }
 
+// `judge` is already fair to every seller who has a group.
+proof fn groups_are_heard(
+  response: Response,
+  groups: [Group],
+  unlisted: Tally,
+  responses: [Response],
+  subject: Subject,
+) {
+  require every group in groups {
+    is_tally_of(group.tally, responses.filter(it => it.group_id == group.id), subject)
+  }
+
+  require response.group_id == unlisted_id or any group in groups { group.id == response.group_id }
+  claim response.group_id == unlisted_id
+    or is_fair_to(response, verdict.judge(groups, unlisted), responses, subject)
+
+  if response.group_id == unlisted_id { return }
+  own = groups.first_where(group => group.id == response.group_id) else return
+  guests = responses.filter(it => has_same_seller(it, response))
+  filter_same(responses, it => has_same_seller(it, response), it => it.group_id == own.id)
+  prove groups.has(own) and is_tally_of(own.tally, guests, subject)
+  prove are_let_down_by(guests, subject)
+    == if own.tally.pairs < 3 { none } else { some(own.tally.is_let_down()) }
+}
+
+// Whether the guests who typed some one name say otherwise.
+fn is_disputed(judged: Verdict, responses: [Response], subject: Subject) -> Bool {
+  proved require judged is not :oversold(accused) or accused.id != unlisted_id
+  claim result == any response in responses {
+    response.group_id == unlisted_id and not is_fair_to(response, judged, responses, subject)
+  }
+
+  tallies = typed_tallies(responses, subject)
+  prove every response in responses {
+    if response.group_id == unlisted_id {
+      is_tally_of(
+        tallies.get(response.typed_name) else Tally {},
+        responses.filter(it => has_same_seller(it, response)),
+        subject,
+      )
+    }
+  } by {
+    if response.group_id == unlisted_id {
+      filter_same(
+        responses,
+        it => has_same_seller(it, response),
+        it => it.group_id == unlisted_id and it.typed_name == response.typed_name,
+      )
+    }
+  }
+
+  tallies.any((_, tally) => judged.is_disputed_by(tally))
+}
+
 // Returns each one's id and name.
 fn sellers_in(responses: [Response]) -> List<(Text, Text)> {
   claim result.all_distinct(it => it.0)
@@ -97,6 +162,35 @@ fn sellers_in(responses: [Response]) -> List<(Text, Text)> {
   var sellers = names.map((id, name) => (id, name))
   text_order.sort_by(edit sellers, ((_, name)) => name)
   sellers
+}
+
+// Returns a tally for each name that guests typed.
+fn typed_tallies(responses: [Response], subject: Subject) -> Map<Text, Tally> {
+  claim are_typed_tallies(result, responses, subject)
+
+  var tallies = Map<Text, Tally>()
+  for done, response in responses {
+    invariant are_typed_tallies(tallies, responses[..done], subject)
+
+    if response.group_id != unlisted_id { continue }
+    so_far = tallies.get(response.typed_name) else Tally {}
+    tallies[response.typed_name] = so_far.plus(pair_in(response.comparison, subject))
+  }
+
+  tallies
+}
+
+spec fn are_typed_tallies(
+  tallies: Map<Text, Tally>,
+  responses: [Response],
+  subject: Subject,
+) -> Bool {
+  every name: Text {
+    theirs = responses.filter(it => it.group_id == unlisted_id and it.typed_name == name)
+    is_tally_of(tallies.get(name) else Tally {}, theirs, subject)
+      and tallies.has(name)
+        == any it in responses { it.group_id == unlisted_id and it.typed_name == name }
+  }
 }
 
 fn tally_for(responses: [Response], subject: Subject, group_id: Str) -> Tally {
