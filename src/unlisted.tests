@@ -68,3 +68,18 @@ test "a typed agent's three reviews count against a verdict, whoever else typed 
     expect first_verdict(manager) == "Mixed"
   })
 }
+
+test "guests who type the name of an agent on the list are that agent's" with scenarios, test_tabs {
+  play(() => {
+    manager = signed_in("admin")
+    otter = manager.send(Server.agents.add("Otter Tours"))
+    three_stays(manager, "ann", :agent(otter), 1)
+    manager.send(Server.agents.set_offered(otter, false))
+    three_stays(manager, "bo", :unlisted("otter tours "), 1)
+    expect first_verdict(manager) == "Too early to say why"
+
+    three_stays(manager, "cy", :direct, 3)
+    expect first_verdict(manager) == "Likely oversold"
+    expect manager.open_tab("/gaps").texts(css("td strong")) == ["Direct bookings", "Otter Tours"]
+  })
+}
