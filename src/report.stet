@@ -50,6 +50,16 @@ pub fn responses_in(db: State, manager: Staff, period: Period, now: Moment) -> L
       and if trip.seller is some(:unlisted(name)) { response.typed_name == unicode.name_key(name) }
   }
 
+  // An agent's guests are never split between two groups, however they gave that agent's name.
+  claim every response in result {
+    every id, agent in db.agents.contents() {
+      if db.trips.row(response.trip_id)?.seller is some(:unlisted(name))
+          and unicode.name_key(name) == unicode.name_key(agent.name) {
+        response.group_id == id
+      }
+    }
+  }
+
   // None is left out, or counted twice.
   claim every id, trip in db.trips.contents() {
     if trip.stage is :reviewed and period.includes(trip.arrives_on, today) {
