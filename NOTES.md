@@ -36,7 +36,8 @@ Trips
 Agents
 - No two have the same name, ignoring case. One who's no longer offered can't be newly chosen, and stays in the reports.
 - Direct bookings are judged as if they were one more agent.
-- Guests who typed an unlisted agent are shown together, until a manager assigns that name to an agent. That can't be undone.
+- A typed name that's on the list, ignoring case, counts for that agent, even one who's no longer offered. Until a manager assigns it, renaming the agent undoes that.
+- Guests who typed any other name are shown together, until a manager assigns that name to an agent. That can't be undone.
 
 Gaps
 - A gap is the average of found minus expected, rounded to a tenth. It's judged as it's shown.

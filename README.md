@@ -38,7 +38,7 @@ The proofs take Stet's store and sign-in on trust, and are about calls that retu
 - Only six routes can look inside saved answers, and no mail can. For those six, no reply or refusal depends on answers that the caller may not see (src/secrecy.stet). Managers can tell whether a guest has answered. Any code could still compare a saved row with an exact guess, and that no other route does is only tested.
 
 **Gaps,** as the server sends them
-- A report is made from each reviewed trip of its period, just once, under its own agent. Where a period begins, the lodge's date, and the names that are shown are only tested.
+- A report is made from each reviewed trip of its period, just once, under its own agent, whether the guest chose that agent or typed their name. Where a period begins, the lodge's date, and the names that are shown are only tested.
 - The totals for a subject, for each agent and for each month come from just those guests who rated it both times on one trip. An average is right to the nearest tenth. Which months are shown is only tested.
 - One guest's gap is found minus expected, and there's none unless they rated the subject both times. That holds for the side-by-side cards, the remarks and a row of the spreadsheet. Which remarks are listed, and putting the rows into the file, are only tested.
 - The lodge is never blamed while an agent has three or more reviews and their guests aren't let down. A subject is never called fine while they are. Here and in the next line, a name that guests typed counts as an agent, and each spelling as a different one.

@@ -2,7 +2,7 @@
 import calls { Edit }
 import unicode
 import server/backend { Staff, Tx }
-import ../share/sellers { AgentName }
+import ../share/sellers { AgentName, Seller }
 import ./access
 import ./state { Agent, State, Trip }
 
@@ -37,9 +37,32 @@ export mutation set_offered(manager: Staff, edit db: State, id: Text, is_offered
   db.agents.put(id, Agent { ..access.agent(db, manager, id), is_offered })
 }
 
+// A guest has to type the name of an agent who's no longer offered, or who was only listed later.
+// That's still the agent on the list.
+pub fn seller_of(db: State, trip: Trip) -> Seller? {
+  claim if trip.seller is some(:unlisted(name)) {
+    every id, agent in db.agents.contents() {
+      if unicode.name_key(agent.name) == unicode.name_key(name) { result == some(:agent(id)) }
+    }
+  }
+
+  claim result == trip.seller
+    or (trip.seller is some(:unlisted(name))
+      and result is some(:agent(id))
+      and db.agents.row(id) is some(agent)
+      and unicode.name_key(agent.name) == unicode.name_key(name))
+
+  if trip.seller is some(:unlisted(name))
+      and db.agents.find(it => it.name, unicode.name_key(name)) is some((id, _)) {
+    return :agent(id)
+  }
+
+  trip.seller
+}
+
 // It's empty if the guest hasn't said.
 pub fn sold_by(db: State, trip: Trip) -> Text {
-  seller = trip.seller else return ""
+  seller = seller_of(db, trip) else return ""
   match seller {
     :agent(id) => db.agents.get(id)?.name else panic("an agent is never removed")
     :unlisted(name) => "{name} (not listed)"

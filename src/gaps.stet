@@ -6,7 +6,7 @@ import ../share/sellers { unlisted_id }
 import ../share/tally { Tally }
 import ../share/verdict { Group, Verdict }
 
-// One reviewed trip. `typed_name` tells the unlisted agents apart, and is empty for other sellers.
+// One reviewed trip. `typed_name` tells the unlisted agents apart, and is empty if none was typed.
 pub data Response {
   trip_id: Text,
   guest: Text,

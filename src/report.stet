@@ -42,12 +42,7 @@ pub fn responses_in(db: State, manager: Staff, period: Period, now: Moment) -> L
       and period.includes(trip.arrives_on, today)
       and access.is_saved_pair(db, response.trip_id, response.comparison)
       and response.arrived_on == trip.arrives_on
-      and response.group_id == match trip.seller {
-        some(:agent(id)) => id
-        some(:direct) => "direct"
-        else => "unlisted"
-      }
-      and if trip.seller is some(:unlisted(name)) { response.typed_name == unicode.name_key(name) }
+      and is_under_own_seller(db, response, trip)
   }
 
   // An agent's guests are never split between two groups, however they gave that agent's name.
@@ -74,12 +69,24 @@ pub fn responses_in(db: State, manager: Staff, period: Period, now: Moment) -> L
     trip_id: id,
     guest: account.name_of(db, trip.guest_id),
     arrived_on: trip.arrives_on,
-    group_id: trip.seller?.group_id() else unlisted_id,
+    group_id: agents.seller_of(db, trip)?.group_id() else unlisted_id,
     typed_name: if trip.seller is some(:unlisted(name)) { unicode.name_key(name) } else { "" },
     sold_by: agents.sold_by(db, trip),
     comparison: access.comparison(db, User.of_staff(manager), id)
       else panic("a reviewed trip has a review"),
   })
+}
+
+spec fn is_under_own_seller(db: State, response: Response, trip: Trip) -> Bool {
+  match trip.seller {
+    some(:agent(id)) => response.group_id == id
+    some(:direct) => response.group_id == "direct"
+    some(:unlisted(name)) => response.typed_name == unicode.name_key(name)
+      and (response.group_id == "unlisted"
+        or (db.agents.row(response.group_id) is some(agent)
+          and unicode.name_key(agent.name) == response.typed_name))
+    none => response.group_id == "unlisted"
+  }
 }
 
 fn trips_in(db: State, manager: Staff, period: Period, today: time.Date) -> List<(Text, Trip)> {
