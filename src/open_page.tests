@@ -1,5 +1,6 @@
 // Rule 4 on a page that was opened before the arrival, and so already has the expectations.
 import calls { Edit }
+import test_server
 import test_tabs { BrowserTab, TabStorageArea, css }
 import server/scenarios { TestClient, becomes_true, consistently, kill, start, wait }
 import ./account { joined, signed_in }
@@ -7,6 +8,7 @@ import ./desk { arrive }
 import ./main { play }
 import ./plans { own_plan, plan_for, rated }
 import ./outreach
+import ./trips
 
 // Ann has saved the note "Piranha", and has added to it without saving.
 data Editing { ann: TestClient, tab: BrowserTab, trip_id: Text }
@@ -183,5 +185,49 @@ test "an outage that began on another screen covers the answers after Back"
     expect not tab.is_visible("Dismiss")
     tab.back()
     expect consistently(20s, () => not shows_answers(tab)) and tab.is_visible(covered)
+  })
+}
+
+// The browser thinks that it's online, as it does on a lodge's Wi-Fi when the satellite is down.
+fn cut_line(tab: BrowserTab) {
+  tab.set_network(:lost_request(test_server.every_time), only: "/_calls/", optional: true)
+}
+
+test "a tab that's opened again at the lodge shows no expectations while it calls the server"
+    with scenarios, test_tabs {
+  play(() => {
+    Editing { tab, trip_id, .. } = start_editing()
+    tab.hide()
+    arrive(signed_in("admin"), trip_id)
+    wait(72h)
+    cut_line(tab)
+    tab.show()
+    expect consistently(20s, () => not shows_answers(tab))
+    tab.set_network(:ok)
+    check_sealed(tab)
+  })
+}
+
+// Ann's next trip has been saved, but her page never heard so, and still has the form.
+fn save_next_trip_unheard() -> Editing {
+  ann = joined("ann")
+  tab = ann.open_tab("/new-trip")
+  tab.type("When do you arrive?", "2027-03-09")
+  tab.type("Food: note", "Piranha")
+  for control in ["I booked with the lodge", "Food: 2, Fair"] { tab.click(control) }
+  tab.set_network(:lost_reply(test_server.every_time))
+  tab.click("Save my expectations")
+  wait(2m)
+  tab.set_network(:ok)
+  Editing { trip_id: ann.send(Server.trips.mine())[0].id, ann, tab }
+}
+
+test "the form for a next trip is emptied at the arrival" with scenarios, test_tabs {
+  play(() => {
+    Editing { tab, trip_id, .. } = save_next_trip_unheard()
+    expect shows_answers(tab)
+    arrive(signed_in("admin"), trip_id)
+    expect becomes_true(15s, () => not shows_answers(tab))
+    expect tab.value("Food: note") == ""
   })
 }
