@@ -231,3 +231,62 @@ test "the form for a next trip is emptied at the arrival" with scenarios, test_t
     expect tab.value("Food: note") == ""
   })
 }
+
+type Step = switch_tab | change_screen | go_offline | lose_line | mend_line | pause
+
+// What Ann's browser is doing.
+data Session { tab: BrowserTab, is_hidden: Bool = false, is_cut_off: Bool = false }
+
+fn Session.take_step(edit self, step: Step) {
+  match step {
+    :switch_tab => {
+      if @is_hidden { @tab.show() } else { @tab.hide() }
+      @is_hidden = not @is_hidden
+    }
+    :change_screen if @is_hidden => {}
+    :change_screen if @tab.address() == "/account" => @tab.back()
+    // A link would lead to the browser's own error page, which a test can't look at.
+    :change_screen if @is_cut_off => {}
+    :change_screen => @tab.click("Your account")
+    :go_offline => @tab.set_network(:offline, optional: true)
+    :lose_line => cut_line(@tab)
+    :mend_line => @tab.set_network(:ok)
+    :pause => wait(5s)
+  }
+
+  if step is :go_offline | :lose_line | :mend_line { @is_cut_off = step is not :mend_line }
+}
+
+fn Session.shows_answers(self) -> Bool { not @is_hidden and shows_answers(@tab) }
+
+type Steps = List<Step> where it.size <= 6
+
+test "after the arrival, answers that have left the screen never come back, and they all leave" (
+  is_next_trip: Bool,
+  before: Steps,
+  after: Steps,
+) with scenarios, test_tabs {
+  set_time_limit(5m)
+  play(() => {
+    Editing { tab, trip_id, .. } = if is_next_trip {
+      save_next_trip_unheard()
+    } else {
+      start_editing()
+    }
+
+    var session = Session { tab }
+    for step in before { session.take_step(step) }
+    arrive(signed_in("admin"), trip_id)
+
+    var may_show = session.shows_answers()
+    for step in after {
+      session.take_step(step)
+      expect may_show or not session.shows_answers()
+      may_show = session.shows_answers()
+    }
+
+    wait(45s)
+    if session.is_hidden { session.take_step(:switch_tab) }
+    expect consistently(10s, () => not session.shows_answers())
+  })
+}
