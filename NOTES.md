@@ -29,7 +29,8 @@ Trips
 - Each form needs at least one rating. Any subject may be skipped, and may have a note of up to 500 characters.
 - Until arrival, the guest or a manager can remove a trip, which deletes its expectations.
 - A review can be sent at any time after arrival. A guest who gave no expectations can send one, and it makes no gap.
-- While a page is offline or can't reach the server, it covers the expectations in its form, since the guest may have arrived. What was typed is kept.
+- Whenever the form for expectations is opened or returned to, it's covered until the server has said that the guest hasn't arrived. So it is while the page is offline or can't reach the server. What was typed is kept.
+- An arrival empties any open form for a next trip.
 - A page that has shown that form says when unsaved text is lost, but doesn't quote it.
 - Reviews carry the guest's name, and both forms say so.
 

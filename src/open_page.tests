@@ -208,6 +208,27 @@ test "a tab that's opened again at the lodge shows no expectations while it call
   })
 }
 
+test "before the arrival, a tab that's opened again has what was typed, once the server answers"
+    with scenarios, test_tabs {
+  play(() => {
+    Editing { ann, tab, .. } = start_editing()
+    tab.hide()
+    if each(false, true) {
+      cut_line(tab)
+      tab.show()
+      wait(1m)
+      tab.set_network(:ok)
+      expect becomes_true(30s, () => shows_answers(tab))
+    } else {
+      tab.show()
+    }
+
+    expect tab.is_focused("Food: note")
+    tab.click("Save my expectations")
+    expect shows_answers(tab) and own_plan(ann)?.expected.food.note == "Piranha and more"
+  })
+}
+
 // Ann's next trip has been saved, but her page never heard so, and still has the form.
 fn save_next_trip_unheard() -> Editing {
   ann = joined("ann")

@@ -10,12 +10,14 @@ import ./answer_fields { AnswerFields }
 import ./layout { Field }
 import ./seal { Sealable }
 
-pub view NewPlanForm(agents: List<AgentChoice>) {
+// This starts over at an arrival, since its answers may have been saved without the page hearing
+// so.
+pub view NewPlanForm(agents: List<AgentChoice>, arrivals: Int) {
   var draft = Draft<Plan>.blank()
 
   <form
     edits={edit @draft}
-    key={1}
+    key={arrivals}
     data-never-store=""
     on.submit={
       _ = await Server.plans.start(form)
@@ -23,12 +25,12 @@ pub view NewPlanForm(agents: List<AgentChoice>) {
       router.push("/")
     }
   >
-    <PlanFields plan={edit @draft} agents={agents}/>
+    <PlanFields plan={edit @draft} agents={agents} arrivals={arrivals}/>
     <footer><button class="primary">"Save my expectations"</button></footer>
   </form>
 }
 
-pub view PlanEditor(id: Text, plan: Plan, agents: List<AgentChoice>) {
+pub view PlanEditor(id: Text, plan: Plan, agents: List<AgentChoice>, arrivals: Int) {
   var draft = Draft.of(plan)
 
   <form
@@ -40,7 +42,7 @@ pub view PlanEditor(id: Text, plan: Plan, agents: List<AgentChoice>) {
       toasts.show(saved_message, kind: :success)
     }
   >
-    <PlanFields plan={edit @draft} agents={agents}/>
+    <PlanFields plan={edit @draft} agents={agents} arrivals={arrivals}/>
     <footer>
       <button class="primary">"Save my expectations"</button>
       <button type="button" class="ghost" on.click={await cancel(id)}>
@@ -64,7 +66,7 @@ fn cancel(id: Text) {
   if is_sure { await Server.plans.cancel(id) }
 }
 
-view PlanFields(edit plan: Draft<Plan>, agents: List<AgentChoice>) {
+view PlanFields(edit plan: Draft<Plan>, agents: List<AgentChoice>, arrivals: Int) {
   <div class="card columns">
     <Field label="When do you arrive?" type="date" value={edit @plan.arrives_on} required/>
     <fieldset class="wide" name="seller">
@@ -97,7 +99,9 @@ view PlanFields(edit plan: Draft<Plan>, agents: List<AgentChoice>) {
       </label>
     </fieldset>
   </div>
-  <Sealable><AnswerFields answers={edit @plan.expected} tense={:before}/></Sealable>
+  <Sealable arrivals={arrivals}>
+    <AnswerFields answers={edit @plan.expected} tense={:before}/>
+  </Sealable>
   <p class="row muted fine-print">
     <Icon name={icons.lock}/>
     "These answers are sealed when you arrive. Once you've sent your review, you and the lodge's managers can read them, under your name."

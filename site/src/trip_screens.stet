@@ -9,6 +9,7 @@ import ./comparison { ComparisonCards }
 import ./layout { Shell }
 import ./plan_forms { NewPlanForm, PlanEditor }
 import ./review_form { ReviewForm }
+import ./seal { arrivals_in }
 
 // Shows the trip that the address names, or else the latest.
 view Home(trip: Text? = none) at "/" in Shell {
@@ -26,23 +27,24 @@ view Home(trip: Text? = none) at "/" in Shell {
 
   <title>"Your trip"</title>
   if @shown is some(shown) {
-    <TripView trip={shown} agents={@agents} key={shown.id}/>
+    <TripView trip={shown} agents={@agents} arrivals={arrivals_in(@mine)} key={shown.id}/>
     <OtherTrips mine={@mine} shown_id={shown.id}/>
   } else if not @me.is_manager {
     <Heading stage={:upcoming}/>
-    <NewPlanForm agents={@agents}/>
+    <NewPlanForm agents={@agents} arrivals={arrivals_in(@mine)}/>
   }
 }
 
 view NewTrip() at "/new-trip" in Shell {
+  live mine = await Server.trips.mine()
   live agents = await Server.plans.agent_choices()
 
   <title>"Your next trip"</title>
   <Heading stage={:upcoming}/>
-  <NewPlanForm agents={@agents}/>
+  <NewPlanForm agents={@agents} arrivals={arrivals_in(@mine)}/>
 }
 
-view TripView(trip: OwnTrip, agents: List<AgentChoice>) {
+view TripView(trip: OwnTrip, agents: List<AgentChoice>, arrivals: Int) {
   <Heading stage={stage_of(trip.progress)}/>
   match trip.progress {
     :upcoming(plan) => {
@@ -51,7 +53,7 @@ view TripView(trip: OwnTrip, agents: List<AgentChoice>) {
           "We have your expectations. You can change them until you arrive."
         </p>
       }
-      <PlanEditor id={trip.id} plan={plan} agents={agents}/>
+      <PlanEditor id={trip.id} plan={plan} agents={agents} arrivals={arrivals}/>
     }
     :arrived => <ReviewForm trip={trip}/>
     :reviewed(comparison) => <ComparisonCards comparison={comparison}/>
