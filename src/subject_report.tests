@@ -26,6 +26,17 @@ test "a red cell leads to what that agent's guests were promised" with scenarios
   })
 }
 
+test "a cell with no gap doesn't pass its guests off as everyone" with scenarios, test_tabs {
+  play(() => {
+    manager = signed_in("admin")
+    fill_lodge(manager)
+    tab = manager.open_tab("/gaps")
+    tab.click("Agents not on the list, Wildlife: –")
+    expect tab.is_visible("Nobody has written about this.")
+    expect tab.is_visible("Agents not on the list: what they were promised, and what they found.")
+  })
+}
+
 test "each month has its own guests' gap, and a quiet month keeps its place"
     with scenarios, test_tabs {
   play(() => {
