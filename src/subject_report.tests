@@ -6,6 +6,7 @@ import ./main { play }
 import ./plans { plan_for, rated }
 import ./report { fill_lodge, stay }
 import ./trips
+import ./agents
 
 test "a red cell leads to what that agent's guests were promised" with scenarios, test_tabs {
   play(() => {
@@ -34,6 +35,29 @@ test "a cell with no gap doesn't pass its guests off as everyone" with scenarios
     tab.click("Agents not on the list, Wildlife: –")
     expect tab.is_visible("Nobody has written about this.")
     expect tab.is_visible("Agents not on the list: what they were promised, and what they found.")
+  })
+}
+
+test "the remarks and the months are headed by whoever they're narrowed to"
+    with scenarios, test_tabs {
+  play(() => {
+    manager = signed_in("admin")
+    fill_lodge(manager)
+    listed = manager.send(Server.agents.list()).map(agent => (agent.id, Text(agent.name)))
+
+    // Nobody has booked directly, so there's no row for that.
+    others: List<(Text, Text)> = [
+      ("unlisted", "Agents not on the list"),
+      ("direct", "This seller's guests"),
+    ]
+    tab = manager.open_tab("/gaps")
+    for subject in Subject.all {
+      for (id, name) in listed + others {
+        tab.visit("/gaps/{subject.name}?seller={id}")
+        headings = tab.texts(css("section hgroup p")).map(text => Text(text.cut(':').0))
+        expect not headings.is_empty() and headings.all(whose => whose == name)
+      }
+    }
   })
 }
 
