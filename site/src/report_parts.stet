@@ -5,9 +5,11 @@ import ../../share/tally { Tally, gap_text, half_a_point }
 import ../../share/verdict { Group }
 import ../../src/gaps { SubjectGaps }
 
+pub const unlisted_label = "Agents not on the list"
+
 // Every seller, and then the unlisted agents as one, if they have anything to show.
 pub fn groups_of(gaps: SubjectGaps) -> List<Group> {
-  unlisted = Group { id: unlisted_id, name: "Agents not on the list", tally: gaps.unlisted }
+  unlisted = Group { id: unlisted_id, name: unlisted_label, tally: gaps.unlisted }
   if gaps.unlisted.pairs == 0 { gaps.groups } else { gaps.groups + [unlisted] }
 }
 

@@ -2,6 +2,7 @@
 import locale
 import ../../share/answers { Subject }
 import ../../share/periods { Period }
+import ../../share/sellers { unlisted_id }
 import ../../share/verdict { Group }
 import ../../src/subject_report { Remark }
 import ./comparison { BeforeAndAfter, Outcome }
@@ -9,7 +10,7 @@ import ./findings { VerdictBadge, explanation }
 import ./gap_line { Axis, GapLine, Legend }
 import ./layout { BackLink, Shell }
 import ./month_chart { MonthChart }
-import ./report_parts { GapChip, PeriodPicker, groups_of }
+import ./report_parts { GapChip, PeriodPicker, groups_of, unlisted_label }
 import ./subjects { SubjectIcon }
 
 view SubjectScreen(
@@ -21,7 +22,7 @@ view SubjectScreen(
   live report = await Server.subject_report.read(subject, @period, @seller, @page)
   live groups = groups_of(@report.gaps)
     .sorted_by(group => (not group.tally.has_enough(), group.tally.gap() else 0))
-  live whose = @groups.first_where(group => group.id == @seller)?.name else "All guests"
+  live whose = name_for(@seller, @groups)
 
   <title>"{subject.label}"</title>
   <BackLink href="/gaps?period={@period.name}">"All subjects"</BackLink>
@@ -72,6 +73,13 @@ view SubjectScreen(
       if @report.has_older_remarks { <button class="end" on.click={@page += 1}>"Older"</button> }
     </div>
   </section>
+}
+
+// A seller who has nothing to show in this period may have no row.
+fn name_for(seller: Text?, groups: [Group]) -> Text {
+  id = seller else return "All guests"
+  if id == unlisted_id { return unlisted_label }
+  groups.first_where(group => group.id == id)?.name else "This seller's guests"
 }
 
 view SellerRow(group: Group, ...button) {
