@@ -4,6 +4,7 @@ import ./desk { arrived_on }
 import ./main { play }
 import ./plans { plan_for, rated }
 import ./report { stay }
+import ./agents
 
 test "the spreadsheet has every review, nothing sealed, and no formulas" with scenarios {
   play(() => {
@@ -22,5 +23,16 @@ test "the spreadsheet has every review, nothing sealed, and no formulas" with sc
 
     expect bo.get("/reviews.csv").status() == 403
       and anonymous().get("/reviews.csv").status() == 401
+  })
+}
+
+test "a spreadsheet program doesn't turn what people wrote into dates or numbers" with scenarios {
+  play(() => {
+    manager = signed_in("admin")
+    var expected = rated(3, 0, 0, 0), found = rated(1, 0, 0, 0)
+    (expected.boat.note, found.boat.note) = ("3-4", "2/10")
+    stay(manager, "007", :agent(manager.send(Server.agents.add("1E5"))), expected, found)
+    expect manager.get("/reviews.csv").body.lines()[1].replace(`"`, "")
+      == "'007,2027-03-01,'1E5,Boat ride,3,1,-2,'3-4,'2/10"
   })
 }
