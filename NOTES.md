@@ -48,6 +48,7 @@ Gaps
 - Three reviews under one typed name can only hold a verdict back. It's "Mixed" instead if those guests aren't let down and the lodge would be blamed, or if they are and another agent or nobody would be.
 - Other disappointments are "Mixed", or "Too early to say why" if there's too little to compare.
 - Periods and months go by the day of arrival. The chart shows at most 12 months, and the spreadsheet covers all time.
+- In the spreadsheet, a name or a note that would be read as a formula, a date or a number starts with an apostrophe.
 
 Mail
 - A manager can remind a guest who has yet to answer, once a day at each stage. A guest who hasn't chosen a password gets a new invitation instead.

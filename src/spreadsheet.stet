@@ -22,7 +22,10 @@ pub fn all_reviews(db: State, manager: Staff, now: Moment) -> csv.Writer {
 
 // There's a row for each subject of each trip. A gap is blank unless both ratings are there.
 fn sheet_of(responses: [Response]) -> csv.Writer {
-  var sheet = csv.Writer.for_people(',')
+  // Names and notes are words, or a spreadsheet would take a note such as "2/10" for a date.
+  var sheet = csv.Writer.for_people(',', [
+    :words, :general, :words, :general, :general, :general, :general, :words, :words,
+  ])
   sheet.write_row([
     "Guest", "Arrived", "Sold by", "Subject", "Expected", "Found", "Gap", "Note before",
     "Note after",
