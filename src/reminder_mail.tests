@@ -5,6 +5,7 @@ import ./account { joined, signed_in }
 import ./desk { arrive, arrived_on }
 import ./main { play }
 import ./outreach
+import ./people { id_of }
 import ./plans { Plan, march, own_plan, plan_for, rated }
 import ./trips
 
@@ -42,6 +43,14 @@ test "a waiting reminder is dropped if the guest answers or cancels" with scenar
   play(() => {
     waiting = start_waiting()
     each(waiting.give_expectations(), waiting.ann.send(Server.plans.cancel(waiting.trip_id)))
+    expect waiting.delivered().is_empty()
+  })
+}
+
+test "a waiting reminder is dropped if the guest's account is disabled" with scenarios {
+  play(() => {
+    waiting = start_waiting()
+    waiting.manager.send(Server.people.set_disabled(id_of(waiting.manager, "ann"), true))
     expect waiting.delivered().is_empty()
   })
 }
