@@ -4,6 +4,7 @@ import smtp
 import server/backend { Tx }
 import server/jobs
 import server/mail
+import server/members
 import ../share/stages { Stage }
 import ./mail_settings { Mailer }
 import ./state { database, State, Trip }
@@ -49,6 +50,15 @@ fn send(mailer: Mailer, site_url: Href, trip_id: Str) {
   claim before mail.try_send(_, sent) {
     any trip_to_remind(_, id) returned found {
       id == trip_id and found is some(due) and sent.subject == wording(due.stage).0
+    }
+  }
+
+  // It also looks at that guest's account, since they have to be able to sign in.
+  claim before mail.try_send(_, _) {
+    any trip_to_remind(_, _) returned found {
+      any members.Members.get(_, id) returned account {
+        found?.guest_id == id and account is some(member) and not member.disabled
+      }
     }
   }
 
