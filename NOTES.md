@@ -52,5 +52,5 @@ Gaps
 
 Mail
 - A manager can remind a guest who has yet to answer, once a day at each stage. A guest who hasn't chosen a password gets a new invitation instead.
-- A reminder that's waiting to be sent is dropped if the guest answers, cancels or arrives meanwhile, or if a newer one replaces it.
+- A reminder that's waiting to be sent is dropped if the guest answers, cancels, arrives or is disabled meanwhile, or if a newer one replaces it.
 - Withdrawing an invitation removes that guest's upcoming trip. It's refused once they've arrived.

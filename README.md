@@ -45,7 +45,7 @@ The proofs take Stet's store and sign-in on trust, and are about calls that retu
 - An agent is never accused on fewer than three reviews, or while another agent's guests count as let down too. Their rounded gap has to be at least 0.5 worse than everyone else's together, which is at least 0.4 before rounding.
 
 **Reminders**
-- Each try to send one first looks at the trip, and sends nothing if it has gone, if its guest has answered, or if they've arrived and haven't been reminded since. A mail that's already on its way to the relay isn't called back, and invitations aren't covered. That a reminder which is still wanted arrives, and replaces an earlier one, is only tested.
+- Each try to send one first looks at the trip, and sends nothing if it has gone, if its guest has answered or is disabled, or if they've arrived and haven't been reminded since. A mail that's already on its way to the relay isn't called back, and invitations aren't covered. That a reminder which is still wanted arrives, and replaces an earlier one, is only tested.
 
 ## What's only tested
 

@@ -64,6 +64,7 @@ fn send(mailer: Mailer, site_url: Href, trip_id: Str) {
 
   trip = trip_to_remind(database.state(), trip_id) else return
   member = database.members().get(trip.guest_id) else return
+  if member.disabled { return }
   address = smtp.Address.parse_international(member.name)
     else fail jobs.give_up(error.other("a guest's address can't be read"))
 
