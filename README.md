@@ -35,7 +35,7 @@ The proofs take Stet's store and sign-in on trust, and are about calls that retu
 - Expectations and reviews are saved just as they're sent. A guest's review of their own trip is accepted if they've arrived, haven't reviewed it, and have rated something. That the other calls accept valid requests is only tested.
 - Nobody gets a trip's expectations between its arrival and its review. Before arrival only its guest gets them. After the review, its guest and the managers get both sets of answers, and nobody else does.
 - The answers that are sent for a trip are the ones that were saved for it, with the expectations as "expected" and the review as "found".
-- Only six routes can look inside saved answers, and no mail can. For those six, no reply or refusal depends on answers that the caller may not see (src/secrecy.stet). Managers can tell whether a guest has answered. Any code could still compare a saved row with an exact guess, and that no other route does is only tested.
+- Only six routes can look inside saved answers, and no mail can. For those six, no reply or refusal depends on answers that the caller may not see (src/secrecy.stet). Managers can tell whether a guest has answered. Only src/state.stet can write those tables, so no route can unseal a row by copying it to another trip. Any code could still compare a saved row with an exact guess, and that no other route does is only tested.
 
 **Gaps,** as the server sends them
 - A report is made from each reviewed trip of its period, just once, under its own agent, whether the guest chose that agent or typed their name. Where a period begins, the lodge's date, and the names that are shown are only tested.

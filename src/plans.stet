@@ -2,7 +2,6 @@
 import calls { Edit }
 import time
 import server/backend { Tx, User }
-import server/private_rows { Private }
 import ../share/answers { Answers }
 import ../share/lodge_time { lodge_date }
 import ../share/sellers { Seller }
@@ -41,7 +40,7 @@ export mutation start(user: User, edit db: State, edit tx: Tx, plan: Plan) -> Te
     seller: plan.seller,
   })
 
-  db.expectations.put(id, Private(tx.user_id, Survey { answers: plan.expected, sent_at: tx.now }))
+  db.save_expectations(id, tx.user_id, Survey { answers: plan.expected, sent_at: tx.now })
   id
 }
 
@@ -59,7 +58,7 @@ export mutation revise(
   plan = change.over(saved_plan(db, user, id, trip))
   check_plan(db, plan, trip, lodge_date(tx.now))
   db.trips.put(id, Trip { ..trip, arrives_on: plan.arrives_on, seller: plan.seller })
-  db.expectations.put(id, Private(tx.user_id, Survey { answers: plan.expected, sent_at: tx.now }))
+  db.save_expectations(id, tx.user_id, Survey { answers: plan.expected, sent_at: tx.now })
   plan
 }
 

@@ -2,7 +2,6 @@
 // function asks, replaces one trip's answers, and asks again. Nothing calls them.
 import calls { Edit }
 import server/backend { Now, Staff, Tx, User }
-import server/private_rows { Private }
 import ../share/answers { Subject }
 import ../share/periods { Period }
 import ./desk
@@ -14,12 +13,12 @@ import ./subject_report
 import ./trips
 
 // Other answers for one trip.
-pub data Secret { trip_id: Text, expected: Private<Survey>, found: Private<Survey> }
+pub data Secret { trip_id: Text, owner: Text, expected: Survey, found: Survey }
 
 // The desk does say whether a guest has answered, so this only replaces what they said.
 fn Secret.put_in(self, edit db: State) {
-  if db.expectations.has(@trip_id) { db.expectations.put(@trip_id, @expected) }
-  if db.reviews.has(@trip_id) { db.reviews.put(@trip_id, @found) }
+  if db.expectations.has(@trip_id) { db.save_expectations(@trip_id, @owner, @expected) }
+  if db.reviews.has(@trip_id) { db.save_review(@trip_id, @owner, @found) }
 }
 
 // These two don't call access.stet, or a mistake there would change the rule along with the code.
@@ -140,8 +139,13 @@ pub fn spreadsheet_keeps(
   claim result
 
   if not secret.is_kept_from_managers(db) { return proof_only(true) }
+  responses = report.responses_in(db, manager, :ever, now)
   before = spreadsheet.all_reviews(db, manager, now)
   secret.put_in(edit db)
+
+  // The file is made from these alone.
+  responses_after = report.responses_in(db, manager, :ever, now)
+  prove identical(responses, responses_after)
   after = spreadsheet.all_reviews(db, manager, now)
   proof_only(identical(before, after))
 }

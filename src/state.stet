@@ -61,9 +61,10 @@ pub type State {
   pub agents: store.Table<Text, Agent, store.InMemory, AgentIndexes> = store.Table(),
   pub trips: store.Table<Text, Trip, store.InMemory, TripIndexes> = store.Table(),
 
-  // These two are by trip id. Only access.stet can look inside their rows.
-  pub expectations: store.Table<Text, Private<Survey>> = store.Table(),
-  pub reviews: store.Table<Text, Private<Survey>> = store.Table(),
+  // These two are by trip id. Only access.stet can look inside their rows. Other files can only
+  // save a Survey, and not a row, or they could unseal one by copying it to another trip.
+  pub readonly expectations: store.Table<Text, Private<Survey>> = store.Table(),
+  pub readonly reviews: store.Table<Text, Private<Survey>> = store.Table(),
 }
 
 pub State is store.Tables
@@ -175,6 +176,14 @@ pub fn State.awaits_answers(self, trip_id: Str) -> Bool {
     some(:arrived) => true
     else => false
   }
+}
+
+pub fn State.save_expectations(edit self, trip_id: Str, guest_id: Str, survey: Survey) {
+  @expectations.put(trip_id, Private(guest_id, survey))
+}
+
+pub fn State.save_review(edit self, trip_id: Str, guest_id: Str, survey: Survey) {
+  @reviews.put(trip_id, Private(guest_id, survey))
 }
 
 pub fn State.remove_trip(edit self, id: Str) {

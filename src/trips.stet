@@ -2,7 +2,6 @@
 import calls
 import time
 import server/backend { Tx, User }
-import server/private_rows { Private }
 import ../share/answers { Answers, Comparison }
 import ./access
 import ./plans { Plan }
@@ -59,6 +58,7 @@ export mutation review(edit db: State, edit tx: Tx, id: Text, found: Answers) {
   }
 
   if not found.has_rating() { fail calls.invalid("Rate at least one subject.") }
-  db.reviews.insert(id, Private(tx.user_id, Survey { answers: found, sent_at: tx.now }))
+  if db.reviews.has(id) { panic("only a reviewed trip has a review") }
+  db.save_review(id, tx.user_id, Survey { answers: found, sent_at: tx.now })
   db.trips.put(id, Trip { ..trip, stage: :reviewed })
 }
