@@ -64,6 +64,10 @@ fn sort(edit rows: List<DeskRow>, order: data_table.Sort) {
 pub data Review { name: Text, arrives_on: time.Date, sold_by: Text, comparison: Comparison }
 
 export query review(manager: Staff, db: State, id: Text) -> Review {
+  claim if manager.role >= 1 {
+    succeeds == (db.trips.row(id)?.stage == :reviewed and db.reviews.has(id))
+  }
+
   claim if succeeds { access.is_saved_pair(db, id, result.comparison) }
 
   trip = access.any_trip(db, manager, id)

@@ -51,7 +51,11 @@ export mutation revise(
   id: Text,
   change: Edit<Plan>,
 ) -> Plan {
+  // What's saved is what the guest made of their plan.
   claim if succeeds { is_saved(db, id, result) }
+  claim if succeeds {
+    any Edit<Plan>.over(sent, _) returned typed { sent == change and typed == result }
+  }
 
   // This comes first, since `over` would tell a guest whether they had guessed sealed answers.
   trip = own_upcoming_trip(db, tx.user_id, id)

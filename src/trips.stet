@@ -18,6 +18,13 @@ export query mine(user: User, db: State) -> List<OwnTrip> {
     db.trips.row(own.id)?.guest_id == user.id and is_as_saved(db, own.id, own.progress)
   }
 
+  // None of theirs is left out.
+  claim succeeds and every id, trip in db.trips.contents() {
+    if trip.guest_id == user.id {
+      any own in result { own.id == id }
+    }
+  }
+
   access.own_trips(db, user).reversed().map(((id, trip)) => OwnTrip {
     id,
     arrives_on: trip.arrives_on,
