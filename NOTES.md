@@ -46,6 +46,7 @@ Gaps
 - It's "Work at the lodge" if there are two or more groups, and all are let down.
 - It's "Likely oversold" if there are two or more groups, just one agent's is let down, and their gap is at least 0.5 worse than everyone else's together.
 - Three reviews under one typed name can only hold a verdict back. It's "Mixed" instead if those guests aren't let down and the lodge would be blamed, or if they are and another agent or nobody would be.
+- It's "Too few reviews" if there's no group, and "Lives up to it" if no group is let down, and nor is everyone together.
 - Other disappointments are "Mixed", or "Too early to say why" if there's too little to compare.
 - Periods and months go by the day of arrival. The chart shows at most 12 months, and the spreadsheet covers all time.
 - In the spreadsheet, a name or a note that would be read as a formula, a date or a number starts with an apostrophe.

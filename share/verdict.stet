@@ -33,6 +33,15 @@ pub fn judge(groups: [Group], unlisted: Tally) -> Verdict {
         group.tally.is_let_down() and is_clearly_worse(group.tally, total(groups, unlisted))
       })
 
+  // There are too few exactly when there's no group, and it's fine when nobody counts as let down.
+  spec has_group = large >= 1 or others.pairs >= 3
+  claim (result is :too_few) == not has_group
+  claim (result is :fine)
+    == (has_group
+      and unhappy == 0
+      and not others.is_let_down()
+      and not total(groups, unlisted).is_let_down())
+
   // Nobody is sent to mend what pleases some agent's guests.
   claim if result is :lodge {
     every group in groups {

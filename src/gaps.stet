@@ -46,8 +46,8 @@ pub fn summarize(responses: [Response], subject: Subject) -> SubjectGaps {
   SubjectGaps { subject, everyone, groups, unlisted, verdict: shown }
 }
 
-// Each seller has one group, with just their own guests. The verdict is the one on those groups,
-// unless that would be unfair to someone.
+// Each seller has one group, with their name and just their own guests. The verdict is the one on
+// those groups, unless that would be unfair to someone.
 pub spec fn is_summary_of(gaps: SubjectGaps, responses: [Response], subject: Subject) -> Bool {
   judged = verdict.judge(gaps.groups, gaps.unlisted)
   is_fair = every response in responses { is_fair_to(response, judged, responses, subject) }
@@ -56,6 +56,9 @@ pub spec fn is_summary_of(gaps: SubjectGaps, responses: [Response], subject: Sub
     and is_tally_of(gaps.unlisted, responses.filter(it => it.group_id == unlisted_id), subject)
     and every group in gaps.groups {
       group.id != unlisted_id
+        and any response in responses {
+          response.group_id == group.id and response.sold_by == group.name
+        }
         and is_tally_of(group.tally, responses.filter(it => it.group_id == group.id), subject)
     }
     and every response in responses {
@@ -153,6 +156,12 @@ fn is_disputed(judged: Verdict, responses: [Response], subject: Subject) -> Bool
 fn sellers_in(responses: [Response]) -> List<(Text, Text)> {
   claim result.all_distinct(it => it.0)
   claim every seller in result { seller.0 != unlisted_id }
+  claim every seller in result {
+    any response in responses {
+      response.group_id == seller.0 and response.sold_by == seller.1
+    }
+  }
+
   claim every response in responses {
     response.group_id == unlisted_id or any seller in result { seller.0 == response.group_id }
   }

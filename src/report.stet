@@ -79,12 +79,13 @@ pub fn responses_in(db: State, manager: Staff, period: Period, now: Moment) -> L
 
 spec fn is_under_own_seller(db: State, response: Response, trip: Trip) -> Bool {
   match trip.seller {
-    some(:agent(id)) => response.group_id == id
-    some(:direct) => response.group_id == "direct"
+    some(:agent(id)) => response.group_id == id and db.agents.row(id)?.name == response.sold_by
+    some(:direct) => response.group_id == "direct" and response.sold_by == "Direct bookings"
     some(:unlisted(name)) => response.typed_name == unicode.name_key(name)
       and (response.group_id == "unlisted"
         or (db.agents.row(response.group_id) is some(agent)
-          and unicode.name_key(agent.name) == response.typed_name))
+          and unicode.name_key(agent.name) == response.typed_name
+          and agent.name == response.sold_by))
     none => response.group_id == "unlisted"
   }
 }

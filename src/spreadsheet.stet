@@ -38,10 +38,15 @@ fn sheet_of(responses: [Response]) -> csv.Writer {
 }
 
 fn row_for(response: Response, subject: Subject) -> List<Text> {
-  // These are the columns Subject, Expected, Found and Gap.
+  // Each cell is under its own heading.
   spec before = response.comparison.expected.about(subject).rating
   spec after = response.comparison.found.about(subject).rating
   claim result.size == 9 and result[3] == subject.label
+  claim result[0] == response.guest
+    and result[1] == "{response.arrived_on}"
+    and result[2] == response.sold_by
+  claim result[7] == response.comparison.expected.about(subject).note
+  claim result[8] == response.comparison.found.about(subject).note
   claim if before is some(rating) { result[4] == "{rating}" } else { result[4] == "" }
   claim if after is some(rating) { result[5] == "{rating}" } else { result[5] == "" }
   claim if before is some(from) and after is some(to) {
