@@ -311,3 +311,16 @@ test "after the arrival, answers that have left the screen never come back, and 
     expect consistently(10s, () => not session.shows_answers())
   })
 }
+
+test "a link to the form for a next trip doesn't bring back what was typed before the arrival"
+    with scenarios, test_tabs {
+  play(() => {
+    Editing { tab, trip_id, .. } = save_next_trip_unheard()
+    tab.click("Expected and Found")
+    arrive(signed_in("admin"), trip_id)
+    wait(15s)
+    if each(false, true) { tab.back() } else { tab.click("Add your next trip") }
+    expect tab.address() == "/new-trip" and consistently(5s, () => not shows_answers(tab))
+    expect tab.value("Food: note") == ""
+  })
+}
