@@ -4,6 +4,10 @@
 - **Can an arrival be undone?** The brief doesn't say. It can't, since that would show a guest their expectations before their review. The manager is asked to confirm instead.
 - **May the manager read expectations before the review?** The brief doesn't say. They may not, so that nobody at the lodge can play to a guest's answers, or remind the guest of them.
 - **How much is a disappointment, and how many guests does it take?** We chose an average gap of −0.5 or worse, on a scale of 1 to 5, among at least three reviews.
+- **Should one or two guests be able to hold a verdict back?** They can't, since it takes three to count. So with two agents' guests at −0.7 and two others at +3, it says "Work at the lodge" beside an overall +0.3. And "Only guests of X are let down" can stand while everyone else together is at −1.0, if that's mostly due to two guests. The alternative is "Mixed" whenever the totals disagree.
+- **May typed names help to blame the lodge before they're assigned?** They may. So if an agent's guests are let down, and three more of them misspelled the name, it says "Work at the lodge" until a manager assigns that spelling. The alternative is to wait until every name is assigned.
+- **Should a guest be able to give expectations offline?** They can't, and a reload loses what they haven't saved, since anything that's kept on the device could be seen after arrival. The alternative is a weaker seal.
+- **Should removing a trip end its guest's invitation?** It doesn't, even if the mail is still waiting to be sent, so a mistyped address can still claim that account. "Withdraw invitation", under People, ends both.
 - **Do agents sign in?** No. They're names on a list that the managers keep.
 - **Where is the lodge?** We took its days to be in Amazon Time, UTC−4 (share/lodge_time.stet).
 

@@ -33,7 +33,7 @@ The proofs take Stet's store and sign-in on trust, and are about calls that retu
 
 **Answers**
 - Expectations and reviews are saved just as they're sent. A guest's review of their own trip is accepted if they've arrived, haven't reviewed it, and have rated something. That the other calls accept valid requests is only tested.
-- Nobody gets a trip's expectations between its arrival and its review. Before arrival only its guest gets them. After the review, its guest and the managers get both sets of answers, and nobody else does.
+- Nobody gets a trip's expectations between its arrival and its review, apart from the repeat that's under "Where the seal stops". Before arrival only its guest gets them. After the review, its guest and the managers get both sets of answers, and nobody else does.
 - A guest is sent all of their trips, and a manager who opens a reviewed trip gets its review.
 - The answers that are sent for a trip are the ones that were saved for it, with the expectations as "expected" and the review as "found".
 - Only six routes can look inside saved answers, and no mail can. For those six, no reply or refusal depends on answers that the caller may not see (src/secrecy.stet). Managers can tell whether a guest has answered. Only src/state.stet can write those tables, so no route can unseal a row by copying it to another trip. Any code could still compare a saved row with an exact guess, and that no other route does is only tested.
@@ -43,11 +43,11 @@ The proofs take Stet's store and sign-in on trust, and are about calls that retu
 - The totals for a subject, for each agent and for each month come from just those guests who rated it both times on one trip. An average is right to the nearest tenth. Which months are shown is only tested.
 - One guest's gap is found minus expected, and there's none unless they rated the subject both times. That holds for the side-by-side cards, the remarks and a row of the spreadsheet, whose cells are in the right order. Which remarks are listed, and putting the rows into the file, are only tested.
 - "Work at the lodge", "Likely oversold", "Lives up to it" and "Too few reviews" are each given exactly when their rule is met. Choosing between the other two verdicts is only tested.
-- The lodge is never blamed while an agent has three or more reviews and their guests aren't let down. A subject is never called fine while they are. Here and in the next line, a name that guests typed counts as an agent, and each spelling as a different one.
+- The lodge is never blamed while an agent has three or more reviews and their guests aren't let down. A subject is never called fine while they are. Here and in the next line, a typed name that isn't on the list counts as an agent too, and a misspelling as a different one.
 - An agent is never accused on fewer than three reviews, or while another agent's guests count as let down too. Their rounded gap has to be at least 0.5 worse than everyone else's together, which is at least 0.4 before rounding.
 
 **Reminders**
-- Each try to send one first looks at the trip, and sends nothing if it has gone, if its guest has answered or is disabled, or if they've arrived and haven't been reminded since. A mail that's already on its way to the relay isn't called back, and invitations aren't covered. That a reminder which is still wanted arrives, and replaces an earlier one, is only tested.
+- Each try to send one first looks at the trip, and sends nothing if it has gone, if its guest has answered or is disabled, or if they've arrived and haven't been reminded since. A mail that's already on its way to the relay isn't called back, and invitations aren't covered. That a reminder which is still wanted arrives at its guest's address, and replaces an earlier one, is only tested.
 
 ## What's only tested
 
