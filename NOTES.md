@@ -1,18 +1,11 @@
 # Notes
 
 ## Open questions
-- **Can an arrival be undone?** The brief doesn't say. It can't, since that would show a guest their expectations before their review. The manager is asked to confirm instead.
-- **May the manager read expectations before the review?** The brief doesn't say. They may not, so that nobody at the lodge can play to a guest's answers, or remind the guest of them.
-- **How much is a disappointment, and how many guests does it take?** We chose an average gap of −0.5 or worse, on a scale of 1 to 5, among at least three reviews.
-- **Should one or two guests be able to hold a verdict back?** They can't, since it takes three to count. So with two agents' guests at −0.7 and two others at +3, it says "Work at the lodge" beside an overall +0.3. And "Only guests of X are let down" can stand while everyone else together is at −1.0, if that's mostly due to two guests. The alternative is "Mixed" whenever the totals disagree.
-- **May typed names help to blame the lodge before they're assigned?** They may. So if an agent's guests are let down, and three more of them misspelled the name, it says "Work at the lodge" until a manager assigns that spelling. The alternative is to wait until every name is assigned.
-- **Should a guest be able to give expectations offline?** They can't, and a reload loses what they haven't saved, since anything that's kept on the device could be seen after arrival. The alternative is a weaker seal.
-- **Should removing a trip end its guest's invitation?** It doesn't, even if the mail is still waiting to be sent, so a mistyped address can still claim that account. "Withdraw invitation", under People, ends both.
-- **Do agents sign in?** No. They're names on a list that the managers keep.
-- **Where is the lodge?** We took its days to be in Amazon Time, UTC−4 (share/lodge_time.stet).
+- **Are the lodge's two "without" tests separate?** We took them to be: once without all the named sellers, and once without each seller in turn. So with Otter's 9 guests at −3, Heron's 9 at −1 and nobody else, Otter is named and the lodge is blamed too. The alternative is to leave out the named sellers and one more at the same time, which would only name Otter.
+- **May an agent have several sheets?** Nothing stops it. Each one hides figures from fewer than three people, but an agent who has one from 9 guests and another from 10 can work out roughly what the tenth said. The alternative is sheets for fixed, finished seasons only.
 
 ## Rules that must always hold
-A **guest** says what they expect of their own trip, and later what they found. A **manager** keeps the list of agents, marks guests as arrived, and reads the reviews and the gaps. An **admin** is a manager who also gives out roles. A visitor can only join or sign in.
+A **guest** says what they expect of their own trip, and later what they found. A **manager** keeps the list of agents, marks guests as arrived, and reads the reviews and the gaps. An **admin** is a manager who also gives out roles. A visitor can only join or sign in. A **seller** is a listed agent, or direct bookings.
 
 1. Nobody but me writes my expectations or my review.
 2. Only a manager can mark me as arrived, and that's never undone.
@@ -22,40 +15,57 @@ A **guest** says what they expect of their own trip, and later what they found. 
 6. I can only review a trip once I've arrived. I review it once, and nobody can change or remove that review.
 7. Once I've arrived, my trip can't be removed, or moved to another agent. If I typed an agent who wasn't on the list, a manager may say which agent that is.
 8. A gap comes only from subjects that the same guest rated both times, on the same trip.
-9. The lodge isn't blamed for a subject that pleases some agent's guests, and an agent isn't blamed for one that disappoints another agent's guests too. It takes three reviews for an agent's guests to count either way.
-10. Only managers see the gaps or the list of guests, and only they change the list of agents.
+9. Nobody is blamed on a gap smaller than the bar, or on fewer than three people. The lodge is never blamed on one seller's guests alone.
+10. Only managers see the gaps, a seller's page or sheet, or the list of guests, and only they change the list of agents.
+11. A seller's sheet never gives me away: it has no name, note or arrival date, and no figure from fewer than three people. It names no other agent.
 
 ## Other rules
 Trips
 - Anyone can join as a guest, with a code that's mailed to them. A manager can't start a trip.
-- A guest has at most one upcoming trip, and any number of earlier ones. Each trip counts separately in the gaps.
+- A guest has at most one upcoming trip, and any number of earlier ones.
 - A new arrival date can't be in the past, or beyond the third year after this one. When a guest is marked as arrived, that day becomes the trip's date.
+- The lodge's days are in Amazon Time, UTC−4.
+- A manager is asked to confirm an arrival, since it can't be undone.
 - Each form needs at least one rating. Any subject may be skipped, and may have a note of up to 500 characters.
 - Until arrival, the guest or a manager can remove a trip, which deletes its expectations.
 - A review can be sent at any time after arrival. A guest who gave no expectations can send one, and it makes no gap.
 - Whenever the form for expectations is opened or returned to, it's covered until the server has said that the guest hasn't arrived. So it is while the page is offline or can't reach the server. What was typed is kept.
+- Expectations can't be given offline, and a reload loses any that aren't saved.
 - An arrival empties any open form for a next trip.
 - A page that has shown that form says when unsaved text is lost, but doesn't quote it.
 - Reviews carry the guest's name, and both forms say so.
 
 Agents
+- Agents don't sign in. They're names on a list that the managers keep.
 - No two have the same name, ignoring case. One who's no longer offered can't be newly chosen, and stays in the reports.
-- Direct bookings are judged as if they were one more agent.
 - A typed name that's on the list, ignoring case, counts for that agent, even one who's no longer offered. Until a manager assigns it, renaming the agent undoes that.
 - Guests who typed any other name are shown together, until a manager assigns that name to an agent. That can't be undone.
+- Those guests, and any who gave no name, belong to no seller, but count in "everyone" and "everyone else".
 
 Gaps
 - A gap is the average of found minus expected, rounded to a tenth. It's judged as it's shown.
-- Each agent with three or more reviews of a subject is a group. All other guests make one more group, if there are three of them.
-- It's "Work at the lodge" if there are two or more groups, and all are let down.
-- It's "Likely oversold" if there are two or more groups, just one agent's is let down, and their gap is at least 0.5 worse than everyone else's together.
-- Three reviews under one typed name can only hold a verdict back. It's "Mixed" instead if those guests aren't let down and the lodge would be blamed, or if they are and another agent or nobody would be.
-- It's "Too few reviews" if there's no group, and "Lives up to it" if no group is let down, and nor is everyone together.
-- Other disappointments are "Mixed", or "Too early to say why" if there's too little to compare.
+- Wherever guests are counted, a person counts once, though all their trips stay in the gap. One who came through two sellers counts for both, and for each one's "everyone else" by the other trip. Counts of reviews, and of the desk's rows, are of trips.
+- The **bar** for n guests is 3 divided by the square root of n, rounded up to a tenth, and at least 0.5.
+- Three or more guests are **clearly let down** if their gap is below zero by at least their bar. Two sets of three or more **clearly differ** if their gaps are apart by at least the smaller set's bar.
+- It's "Too few reviews" with fewer than three guests.
+- "Likely oversold" names every seller whose guests are clearly let down, and clearly worse off than everyone else together. It says whether each one's guests expected more than others, which takes 0.5.
+- It's "Work at the lodge" if everyone together is clearly let down, and so are the sellers' guests without the named sellers, and without any one seller. That's held back if some seller's or typed name's guests are above −0.5, and clearly better off than everyone else. It can show beside "Likely oversold".
+- It's "Lives up to it" if everyone together is above −0.5, and no seller's or typed name's guests are clearly let down.
+- Otherwise it's "Mixed" if two sellers each have 20 guests or more, and else "Too early to say why".
+- In the reports, a gap is red only when clearly let down. Any other at −0.5 or worse, among three guests or more, is amber and says "possibly chance". A subject's card lists its amber sellers as worth watching. One trip's side-by-side cards judge nobody, and show any shortfall in red.
+- The gaps screen says how many of the period's reviews have a typed name to assign. That leaves out a typed name that already counts for a listed agent.
 - Periods and months go by the day of arrival. The chart shows at most 12 months, and the spreadsheet covers all time.
 - In the spreadsheet, a name or a note that would be read as a formula, a date or a number starts with an apostrophe.
+
+A seller's page and sheet
+- Every seller has both, even one who's no longer offered. They say so if the seller has no reviews in the period. Any other address isn't found.
+- The page has the seller's figures for each subject beside everyone else's, however few guests they're from. One sentence says what they suggest, and how far short the guests must fall to count.
+- The notes from that seller's reviewed trips follow, latest arrival first, 50 trips at a time.
+- The sheet prints on one A4 page, without menus. It has the seller's name, the period, the lodge's date today, a line explaining a gap, and the figures and sentences, worded for the agent.
+- On the sheet, a side with fewer than three guests says "Too few reviews to show", with no figure or count. Its sentence doesn't give their bar, which would tell their number.
 
 Mail
 - A manager can remind a guest who has yet to answer, once a day at each stage. A guest who hasn't chosen a password gets a new invitation instead.
 - A reminder that's waiting to be sent is dropped if the guest answers, cancels, arrives or is disabled meanwhile, or if a newer one replaces it.
+- Removing a trip doesn't end its guest's invitation, even one that's still waiting to be sent.
 - Withdrawing an invitation removes that guest's upcoming trip. It's refused once they've arrived.
