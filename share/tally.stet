@@ -8,10 +8,12 @@ pub const enough_pairs = 3
 pub const half_a_point = 5
 
 // A pair is one guest's two ratings of one subject. `expected` and `found` are the pairs' sums.
-pub data Tally { pairs: Int = 0, expected: Int = 0, found: Int = 0 }
+// `guests` counts people, so one who came twice has two pairs, and counts once.
+pub data Tally { guests: Int = 0, pairs: Int = 0, expected: Int = 0, found: Int = 0 }
 
 pub fn Tally.plus(self, other: Tally) -> Tally {
   Tally {
+    guests: @guests + other.guests,
     pairs: @pairs + other.pairs,
     expected: @expected + other.expected,
     found: @found + other.found,

@@ -9,6 +9,7 @@ import ../share/verdict { Group, Verdict }
 // One reviewed trip. `typed_name` tells the unlisted agents apart, and is empty if none was typed.
 pub data Response {
   trip_id: Text,
+  guest_id: Text,
   guest: Text,
   arrived_on: time.Date,
   group_id: Text,
@@ -215,11 +216,14 @@ pub fn tally_where(
 ) -> Tally {
   claim is_tally_of(result, responses.filter(is_wanted), subject)
 
-  var tally = Tally {}
+  var tally = Tally {}, seen = Set<Text>()
   for done, response in responses {
     invariant is_tally_of(tally, responses[..done].filter(is_wanted), subject)
 
-    if is_wanted(response) { tally = tally.plus(pair_in(response.comparison, subject)) }
+    if not is_wanted(response) { continue }
+    pair = pair_in(response.comparison, subject)
+    tally = tally.plus(pair)
+    if pair.pairs > 0 and seen.add(response.guest_id) { tally.guests += 1 }
   }
 
   tally

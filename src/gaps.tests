@@ -12,6 +12,7 @@ pub fn on_food(who: Who, expected: Rating?, found: Rating?) -> Response {
   (group_id, typed_name, sold_by) = (who.name, "", who.name)
   Response {
     trip_id: "",
+    guest_id: "",
     guest: "",
     arrived_on: march(1),
     group_id,
@@ -38,7 +39,8 @@ test "a rating without its pair changes nothing" (
 test "every pair is counted once, under its own seller" (rows: List<(Who, Rating, Rating)>) {
   gaps = summarize(rows.map(((who, expected, found)) => on_food(who, expected, found)), :food)
   expect gaps.everyone.pairs == rows.size
-  expect gaps.everyone == verdict.total(gaps.groups, gaps.unlisted)
+  expect gaps.everyone
+    == Tally { ..verdict.total(gaps.groups, gaps.unlisted), guests: min(rows.size, 1) }
   expect gaps.everyone.found - gaps.everyone.expected == rows.sum(row => Int(row.2) - row.1)
   expect gaps.unlisted.pairs == rows.count(row => row.0 is :unlisted)
   for group in gaps.groups {

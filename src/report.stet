@@ -67,6 +67,7 @@ pub fn responses_in(db: State, manager: Staff, period: Period, now: Moment) -> L
 
   trips_in(db, manager, period, lodge_date(now)).map(((id, trip)) => Response {
     trip_id: id,
+    guest_id: trip.guest_id,
     guest: account.name_of(db, trip.guest_id),
     arrived_on: trip.arrives_on,
     group_id: agents.seller_of(db, trip)?.group_id() else unlisted_id,

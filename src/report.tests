@@ -10,7 +10,16 @@ import ./trips
 
 // Takes a new guest through a whole trip.
 pub fn stay(manager: TestClient, name: Str, seller: Seller, expected: Answers, found: Answers) {
-  guest = joined(name)
+  travel(manager, joined(name), seller, expected, found)
+}
+
+pub fn travel(
+  manager: TestClient,
+  guest: TestClient,
+  seller: Seller,
+  expected: Answers,
+  found: Answers,
+) {
   plan = Plan { arrives_on: lodge_date(Clock.now()), seller, expected }
   guest.send(Server.trips.review(arrived_on(guest, manager, plan), found))
 }

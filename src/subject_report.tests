@@ -1,10 +1,11 @@
 import test_tabs { css }
 import server/scenarios { wait }
+import ../share/sellers { Seller }
 import ./account { joined, signed_in }
 import ./desk { arrive }
 import ./main { play }
 import ./plans { plan_for, rated }
-import ./report { fill_lodge, stay }
+import ./report { fill_lodge, stay, travel }
 import ./trips
 import ./agents
 
@@ -80,6 +81,27 @@ test "each month has its own guests' gap, and a quiet month keeps its place"
     expect tab.texts(css(".months .name")) == ["May"] and tab.texts(css(".seller b"))[0] == "+1.0"
     tab.visit("/guests?stage=reviewed")
     expect tab.texts(css("td strong")) == ["cy", "bo", "ann"]
+  })
+}
+
+test "a guest who comes back counts once, and each of their trips is in the gap"
+    with scenarios, test_tabs {
+  play(() => {
+    (manager, ann) = (signed_in("admin"), joined("ann"))
+    otter = Seller.agent(manager.send(Server.agents.add("Otter Tours")))
+    for (seller, found) in [(otter, 1), (otter, 2), (Seller.direct, 4)] {
+      travel(manager, ann, seller, rated(0, 0, 5, 0), rated(0, 0, found, 0))
+    }
+
+    stay(manager, "bo", :direct, rated(0, 0, 5, 0), rated(0, 0, 5, 0))
+    tab = manager.open_tab("/gaps/food")
+    expect tab.texts(css(".seller strong")) == ["All guests", "Otter Tours", "Direct bookings"]
+    expect tab.texts(css(".gap-chip")) == ["−2.0 2 guests", "−3.5 1 guest", "−0.5 2 guests"]
+
+    // A bare number under a month would read as a date.
+    tab.resize(390, 800)
+    expect tab.texts(css(".months small")) == ["2 guests"]
+    expect tab.count(css(".months .wide-only")) == 0
   })
 }
 

@@ -1,5 +1,16 @@
-.months { display: flex; margin: 0; padding: 0; list-style: none; font-size: 0.8rem; text-align: center }
-.months li { display: grid; flex: 1; min-width: 0; margin: 0 }
+/* On a phone the months wrap, so that each has room to say "6 guests" on one line. */
+.months {
+  display: grid;
+  grid-template-columns: repeat(auto-fit, minmax(5.2em, 1fr));
+  row-gap: 1rem;
+  margin: 0;
+  padding: 0;
+  list-style: none;
+  font-size: 0.8rem;
+  text-align: center;
+}
+
+.months li { display: grid; align-content: start; min-width: 0; margin: 0 }
 small, .name { font-size: inherit; color: var(--muted-foreground) }
 
 .plot {

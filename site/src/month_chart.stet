@@ -23,12 +23,7 @@ pub view MonthChart(months: List<Month>) {
         </div>
         <b>{gap_text(gap)}</b>
         <span class="name">{locale.month_name(month.first_day.month, short: true)}</span>
-        <small>
-          {month.tally.pairs}
-          <span class="wide-only">
-            {if month.tally.pairs == 1 { " guest" } else { " guests" }}
-          </span>
-        </small>
+        <small>{month.tally.guests.with_noun("guest", "guests")}</small>
       </li>
     }
   </ol>

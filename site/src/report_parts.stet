@@ -32,6 +32,6 @@ pub view GapChip(tally: Tally) {
   <span class="gap-chip {tone(tally)}">
     <b>{gap_text(tally.gap())}</b>
     " "
-    <small>{tally.pairs.with_noun("guest", "guests")}</small>
+    <small>{tally.guests.with_noun("guest", "guests")}</small>
   </span>
 }
