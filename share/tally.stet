@@ -55,6 +55,29 @@ pub fn Tally.is_let_down(self) -> Bool {
   @has_enough() and @gap() is some(gap) and gap <= -half_a_point
 }
 
+// The least gap among this many guests that isn't put down to chance. It's 3 divided by the square
+// root of their number, rounded up to a tenth, and at least 0.5.
+pub fn bar_for(guests: Int) -> Int {
+  require guests > 0
+
+  var tenths = half_a_point
+  while tenths * tenths * guests < 30 * 30 { tenths += 1 }
+  tenths
+}
+
+expect [3, 4, 8, 9, 25, 35, 36, 20_000].map(bar_for) == [18, 15, 11, 10, 6, 6, 5, 5]
+
+pub fn Tally.is_clearly_let_down(self) -> Bool {
+  @guests >= enough_pairs and @gap() is some(gap) and gap <= -bar_for(@guests)
+}
+
+// They're at −0.5 or worse, but that could be chance.
+pub fn Tally.is_worth_watching(self) -> Bool {
+  @guests >= enough_pairs and @falls_short() and not @is_clearly_let_down()
+}
+
+pub fn Tally.falls_short(self) -> Bool { @gap() is some(gap) and gap <= -half_a_point }
+
 // Rounds to the nearest tenth, and a half away from zero.
 fn average(sum: Int, count: Int) -> Int? {
   claim (result is none) == (count <= 0)

@@ -8,6 +8,8 @@
   --radius: 10px;
   --hope: light-dark(#c98512, #f0b556);
   --better: light-dark(#2b8a5c, #5cc592);
+  --amber: #f2b824;
+  --amber-text: light-dark(#946800, #f2c34d);
   --worse: light-dark(#c2452a, #f08568);
 }
 

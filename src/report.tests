@@ -1,7 +1,7 @@
 import test_tabs { css }
 import server/scenarios { TestClient, becomes_true, wait }
 import ../share/answers { Answers }
-import ../share/sellers { Seller }
+import ../share/sellers { AgentName, Seller }
 import ./account { joined, signed_in }
 import ./desk { arrived_on }
 import ./main { play }
@@ -22,6 +22,24 @@ pub fn travel(
 ) {
   plan = Plan { arrives_on: lodge_date(Clock.now()), seller, expected }
   guest.send(Server.trips.review(arrived_on(guest, manager, plan), found))
+}
+
+// Adds new guests, who each find the food `gap` points from what they expected.
+pub fn dine(manager: TestClient, family: Str, seller: Seller, count: Int, gap: Int) {
+  expected = if gap < 0 { 5 } else { 3 }
+  for number in 1..=count {
+    stay(
+      manager,
+      "{family}{number}",
+      seller,
+      rated(0, 0, expected, 0),
+      rated(0, 0, expected + gap, 0),
+    )
+  }
+}
+
+pub fn listed(manager: TestClient, name: AgentName) -> Seller {
+  :agent(manager.send(Server.agents.add(name)))
 }
 
 // The food disappoints everyone, and the wildlife only Otter's guests. Few rate the rooms twice.
@@ -71,7 +89,8 @@ test "the manager sees each agent's gaps, and can sort by a subject" with scenar
     expect tab.texts(css("td b")).chunks(4).map(row => row.join(" "))
       == ["−0.3 – −0.7 +0.3", "+1.0 −2.0 −1.3 −1.7", "– 0.0 −3.0 –"]
     expect tab.texts(css("td small"))[4..8] == ["3 guests", "1 guest", "3 guests", "3 guests"]
-    expect tab.texts(css("td .worse b, td .far-worse b")) == ["−0.7", "−1.3", "−1.7"]
+    expect tab.texts(css("td .amber b")) == ["−0.7", "−1.3", "−1.7"]
+    expect tab.count(css("td .chance")) == 3 and tab.count(css("td .worse, td .far-worse")) == 0
     for (subject, worst) in [
       ("Boat ride", "Heron Travel"),
       ("Rooms", "Otter Tours"),
@@ -81,6 +100,36 @@ test "the manager sees each agent's gaps, and can sort by a subject" with scenar
       tab.click(css("th button", text: subject))
       expect tab.texts(css("td strong"))[0] == worst
     }
+  })
+}
+
+test "a gap is amber and possibly chance, wherever it's drawn, until it reaches the bar"
+    with scenarios, test_tabs {
+  play(() => {
+    manager = signed_in("admin")
+    dine(manager, "ann", :direct, 8, -1)
+
+    // Each screen has this many gaps, and this many figures and drawings of them.
+    (address, figures, colored) = each(("/gaps", 2, 3), ("/gaps/food", 3, 5))
+    tab = manager.open_tab(address)
+    expect tab.count(css(".amber")) == colored and tab.count(css(".worse, .far-worse")) == 0
+    expect tab.count(css(".chance", text: "possibly chance")) == figures
+
+    dine(manager, "bo", :direct, 1, -1)
+    tab.reload()
+    expect tab.count(css(".worse")) == colored and tab.count(css(".amber, .chance")) == 0
+  })
+}
+
+test "the gaps screen explains the bar" with scenarios, test_tabs {
+  play(() => {
+    manager = signed_in("admin")
+    dine(manager, "ann", listed(manager, "Otter"), 1, -1)
+    tab = manager.open_tab("/gaps")
+    expect tab.texts(css(".the-bar dt, .the-bar dd")).chunks(2).map(it => it.join(": ")) == [
+      "3 guests: 1.8 short", "4 guests: 1.5 short", "9 guests: 1.0 short", "16 guests: 0.8 short",
+      "25 guests: 0.6 short", "36 guests: 0.5 short",
+    ]
   })
 }
 

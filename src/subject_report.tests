@@ -14,13 +14,14 @@ test "a red cell leads to what that agent's guests were promised" with scenarios
     manager = signed_in("admin")
     fill_lodge(manager)
     tab = manager.open_tab("/gaps")
-    tab.click("Otter Tours, Wildlife: −1.7")
+    tab.click("Otter Tours, Wildlife: −1.7, possibly chance")
     expect tab.texts(css(".seller strong")) == ["All guests", "Otter Tours", "Heron Travel"]
     expect tab.texts(css(".seller b")) == ["−0.7", "−1.7", "+0.3"]
     expect tab.texts(css("[aria-pressed=true] .legend span")) == ["Expected 4.7", "Found 3.0"]
     expect tab.texts(css(".months b")) == ["−1.7"]
     expect tab.texts(css(".remarks .note")) == ["“Jaguars”", "“One frog”"]
     expect tab.texts(css(".remarks .badge")) == ["3 worse"]
+      and tab.count(css(".remarks .danger")) == 0
 
     tab.click(css(".seller", showing: "Heron Travel"))
     expect tab.texts(css(".months b")) == ["+0.3"]

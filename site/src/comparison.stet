@@ -26,12 +26,13 @@ pub view ComparisonCards(comparison: Comparison) {
   </div>
 }
 
-pub view Outcome(gap: Int?) {
+// The reports keep red for guests who are clearly let down, which one guest never is.
+pub view Outcome(gap: Int?, may_be_red: Bool = true) {
   match gap {
     none => <span class="badge">"Not rated twice"</span>
     some(0) => <span class="badge">"As expected"</span>
     some(points) if points > 0 => <span class="badge success">"{points} better"</span>
-    some(points) => <span class="badge danger">"{-points} worse"</span>
+    some(points) => <span class="badge" class.danger={may_be_red}>"{-points} worse"</span>
   }
 }
 

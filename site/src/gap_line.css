@@ -11,7 +11,9 @@
 }
 
 .span { height: 6px; translate: 0 -50%; background: var(--better) }
-.span.short-of { background: var(--worse) }
+.span.short-of { background: var(--input) }
+.span.short-of.amber { background: var(--amber) }
+.span.short-of:is(.worse, .far-worse) { background: var(--worse) }
 .expected, .found { box-sizing: border-box; border-radius: 50% }
 .expected { width: 20px; height: 20px; border: 3px solid var(--hope); background: var(--card) }
 .found { width: 12px; height: 12px; background: var(--foreground) }

@@ -2,12 +2,12 @@
 import ../../share/answers { rating_word, ratings }
 import ../../share/tally { score_text }
 
-// Both ratings are in tenths, from 10 to 50.
-pub view GapLine(expected: Int?, found: Int?) {
+// Both ratings are in tenths, from 10 to 50. A shortfall is drawn in the color of `tone`.
+pub view GapLine(expected: Int?, found: Int?, tone: Literal = "worse") {
   <div class="gap-line" aria-hidden="true">
     if expected is some(from) and found is some(to) {
       <span
-        class="span"
+        class="span {tone}"
         class.short-of={to < from}
         style.left="{position(min(from, to))}%"
         style.width="{position(max(from, to)) - position(min(from, to))}%"

@@ -1,12 +1,11 @@
-// The gap for each agent and subject. A red column points at the lodge, and a lone red cell at an
-// agent.
+// The gap for each agent and subject.
 import fields
 import extra/data_table
 import ../../share/answers { Subject }
 import ../../share/periods { Period }
 import ../../share/tally { Tally, gap_text }
 import ../../src/gaps { SubjectGaps }
-import ./report_parts { GapChip, groups_of }
+import ./report_parts { GapChip, chance_label, groups_of }
 
 // The table sorts by these fields.
 data Row { id: Text, name: Text, boat: Int?, rooms: Int?, food: Int?, wildlife: Int? }
@@ -40,9 +39,10 @@ pub view GapTable(subjects: List<SubjectGaps>, period: Period) {
     view cell(row, field) {
       if Subject.from_name(field) is some(subject) {
         tally = tally_at(subjects, subject, row.id)
+        doubt: Text = if tally.is_worth_watching() { ", {chance_label}" } else { "" }
         <a
           href="/gaps/{subject.name}?period={period.name}&seller={row.id}"
-          aria-label="{row.name}, {subject.label}: {gap_text(tally.gap())}"
+          aria-label="{row.name}, {subject.label}: {gap_text(tally.gap())}{doubt}"
         >
           <GapChip tally={tally}/>
         </a>

@@ -6,8 +6,10 @@ article > header { display: flex; flex-wrap: nowrap; align-items: center; gap: 0
 article h2 { flex: 1; font-size: 1.2rem; white-space: nowrap }
 .gap { font: 600 1.7rem/1 var(--font-heading) }
 .worse, .far-worse { color: var(--worse) }
+.amber { color: var(--amber-text) }
 .better { color: var(--better) }
 .faint { color: var(--muted-foreground) }
+article > .guests { display: flex; align-items: baseline; justify-content: end; gap: 0.5rem; margin-block: -1rem -0.3rem; font-size: 0.8rem }
 .finding { font-size: 0.93rem; overflow-wrap: anywhere }
 
 /* The link covers its card. */

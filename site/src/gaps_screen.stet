@@ -1,14 +1,14 @@
 // The manager's first screen: what each subject's gap suggests, and the gaps for each agent.
 import icons { Icon }
 import ../../share/periods { Period }
-import ../../share/tally { enough_pairs, gap_text }
+import ../../share/tally { bar_for, enough_pairs, gap_text, score_text }
 import ../../src/gaps { SubjectGaps }
 import ../../src/report
 import ./findings { VerdictBadge, explanation }
 import ./gap_line { GapLine, Legend }
 import ./gap_table { GapTable }
 import ./layout { Shell }
-import ./report_parts { PeriodPicker, tone }
+import ./report_parts { ChanceMark, PeriodPicker, tone }
 import ./subjects { SubjectIcon }
 
 view GapsScreen(edit period: Period = :year) at "/gaps" in Shell {
@@ -39,14 +39,32 @@ view GapsScreen(edit period: Period = :year) at "/gaps" in Shell {
     <section>
       <hgroup>
         <h2>"By agent"</h2>
-        <p>"A red column suggests work at the lodge. A lone red cell suggests overselling."</p>
+        <p>"Red means that guests are clearly let down. Amber could be chance."</p>
       </hgroup>
       <GapTable subjects={@overview.subjects} period={@period}/>
       <p class="muted fine-print">
-        "Ratings go from 1 to 5. A gap counts only the guests who rated that subject both times. It turns red at −0.5, once there are {enough_pairs} of them. Figures are rounded, so they may not add up exactly."
+        "Ratings go from 1 to 5. A gap counts only the guests who rated that subject both times. Someone who came twice is one guest, with both trips in the gap. Figures are rounded, so they may not add up exactly."
       </p>
     </section>
+    <TheBar/>
   }
+}
+
+view TheBar() {
+  <section class="the-bar">
+    <h2>"Allowing for chance"</h2>
+    <p>
+      "A few guests can be disappointed by bad luck alone. So a gap only counts against anyone once it reaches a bar, and the fewer the guests, the higher that is. Fewer than {enough_pairs} guests never count."
+    </p>
+    <dl class="stats">
+      for guests in [3, 4, 9, 16, 25, 36] key guests {
+        <div><dt>"{guests} guests"</dt><dd>"{score_text(bar_for(guests))} short"</dd></div>
+      }
+    </dl>
+    <p class="muted fine-print">
+      "The bar is 3 divided by the square root of the number of guests, rounded up to a tenth, and at least 0.5. A gap of −0.5 or worse that doesn't reach it is amber. A seller is only named if their guests are also worse off than everyone else, by the bar of whichever side has fewer."
+    </p>
+  </section>
 }
 
 view SubjectCard(gaps: SubjectGaps, period: Period) {
@@ -58,8 +76,15 @@ view SubjectCard(gaps: SubjectGaps, period: Period) {
       <h2>{gaps.subject.label}</h2>
       <b class="gap {tone(@everyone)}">{gap_text(@everyone.gap())}</b>
     </header>
+    <p class="guests muted">
+      {@everyone.guests.with_noun("guest", "guests")}<ChanceMark tally={@everyone}/>
+    </p>
     <div>
-      <GapLine expected={@everyone.average_expected()} found={@everyone.average_found()}/>
+      <GapLine
+        expected={@everyone.average_expected()}
+        found={@everyone.average_found()}
+        tone={tone(@everyone)}
+      />
       <Legend expected={@everyone.average_expected()} found={@everyone.average_found()}/>
     </div>
     <VerdictBadge verdict={gaps.verdict}/>

@@ -24,6 +24,7 @@ small, .name { font-size: inherit; color: var(--muted-foreground) }
 .bar { position: absolute; inset: auto 18% 50%; max-width: 4rem; margin-inline: auto; min-height: 2px; border-radius: 4px 4px 0 0; background: var(--input) }
 .bar.down { inset: 50% 18% auto; border-radius: 0 0 4px 4px }
 .better { background: var(--better) }
+.amber { background: var(--amber) }
 .worse, .far-worse { background: var(--worse) }
 .faint { background: var(--border) }
 

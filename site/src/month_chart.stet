@@ -2,7 +2,7 @@
 import locale
 import ../../share/tally { gap_text }
 import ../../src/subject_report { Month }
-import ./report_parts { tone }
+import ./report_parts { ChanceMark, tone }
 
 pub view MonthChart(months: List<Month>) {
   // The chart reaches at least a point each way, so that a small gap looks small.
@@ -24,6 +24,7 @@ pub view MonthChart(months: List<Month>) {
         <b>{gap_text(gap)}</b>
         <span class="name">{locale.month_name(month.first_day.month, short: true)}</span>
         <small>{month.tally.guests.with_noun("guest", "guests")}</small>
+        <ChanceMark tally={month.tally}/>
       </li>
     }
   </ol>

@@ -1,7 +1,7 @@
 // The pieces that the reports share.
 import ../../share/periods { Period }
 import ../../share/sellers { unlisted_id }
-import ../../share/tally { Tally, gap_text, half_a_point }
+import ../../share/tally { Tally, enough_pairs, gap_text, half_a_point }
 import ../../share/verdict { Group }
 import ../../src/gaps { SubjectGaps }
 
@@ -19,13 +19,24 @@ pub view PeriodPicker(edit period: Period, ...select) {
   </select>
 }
 
-// A gap is only colored when there are enough reviews to go by.
+// A gap is only colored when there are enough guests to go by, and only red if it reaches their
+// bar.
 pub fn tone(tally: Tally) -> Literal {
-  if not tally.has_enough() { return "faint" }
+  if tally.guests < enough_pairs { return "faint" }
   gap = tally.gap() else 0
-  if gap <= -3 * half_a_point { return "far-worse" }
-  if tally.is_let_down() { return "worse" }
+  if tally.is_clearly_let_down() {
+    return if gap <= -3 * half_a_point { "far-worse" } else { "worse" }
+  }
+
+  if tally.is_worth_watching() { return "amber" }
   if gap >= half_a_point { "better" } else { "level" }
+}
+
+pub const chance_label = "possibly chance"
+
+// Goes with each amber gap, for readers who can't tell its color.
+pub view ChanceMark(tally: Tally) {
+  if tally.is_worth_watching() { " " <em class="chance">{chance_label}</em> }
 }
 
 pub view GapChip(tally: Tally) {
@@ -33,5 +44,6 @@ pub view GapChip(tally: Tally) {
     <b>{gap_text(tally.gap())}</b>
     " "
     <small>{tally.guests.with_noun("guest", "guests")}</small>
+    <ChanceMark tally={tally}/>
   </span>
 }

@@ -7,7 +7,7 @@ h1 :global(.verdict) { align-self: center; font-family: var(--font-sans); letter
 
 .seller {
   display: grid;
-  grid-template: "who line chip" / 16rem 1fr 5.5rem;
+  grid-template: "who line chip" / 16rem 1fr 6.5rem;
   align-items: center;
   gap: 0.2rem 1rem;
   padding: 0.45rem 0.6rem;

@@ -10,7 +10,7 @@ import ./findings { VerdictBadge, explanation }
 import ./gap_line { Axis, GapLine, Legend }
 import ./layout { BackLink, Shell }
 import ./month_chart { MonthChart }
-import ./report_parts { GapChip, PeriodPicker, groups_of, unlisted_label }
+import ./report_parts { GapChip, PeriodPicker, groups_of, tone, unlisted_label }
 import ./subjects { SubjectIcon }
 
 view SubjectScreen(
@@ -91,7 +91,9 @@ view SellerRow(group: Group, ...button) {
       <strong>{group.name}</strong>
       <Legend expected={@expected} found={@found}/>
     </span>
-    <span class="line"><GapLine expected={@expected} found={@found}/></span>
+    <span class="line">
+      <GapLine expected={@expected} found={@found} tone={tone(group.tally)}/>
+    </span>
     <GapChip tally={group.tally}/>
   </button>
 }
@@ -109,7 +111,7 @@ view Remarks(remarks: List<Remark>) {
               if not remark.sold_by.is_empty() { " · {remark.sold_by}" }
             </small>
           </div>
-          <Outcome gap={remark.gap}/>
+          <Outcome gap={remark.gap} may_be_red={false}/>
         </header>
         <BeforeAndAfter expected={remark.expected} found={remark.found}/>
       </article>
