@@ -6,16 +6,24 @@ import ../share/sellers { unlisted_id }
 import ../share/tally { Tally }
 import ../share/verdict { Group, Verdict }
 
-// One reviewed trip. `typed_name` tells the unlisted agents apart, and is empty if none was typed.
+// One reviewed trip. `typed_name` tells the unlisted agents apart, and is none if none was typed.
 pub data Response {
   trip_id: Text,
   guest_id: Text,
   guest: Text,
   arrived_on: time.Date,
   group_id: Text,
-  typed_name: Text,
+  typed_name: Text?,
   sold_by: Text,
   comparison: Comparison,
+}
+
+// Whom a guest came through. A seller is a listed agent, or direct bookings, and has a group's id.
+pub type Source = seller(Text) | typed(Text) | unknown
+
+pub fn Response.source(self) -> Source {
+  if @group_id != unlisted_id { return :seller(@group_id) }
+  :typed(@typed_name else return :unknown)
 }
 
 // `groups` is in the order of their names, and has the same sellers for every subject.
@@ -135,7 +143,7 @@ fn is_disputed(judged: Verdict, responses: [Response], subject: Subject) -> Bool
   prove every response in responses {
     if response.group_id == unlisted_id {
       is_tally_of(
-        tallies.get(response.typed_name) else Tally {},
+        tallies.get(response.typed_name else "") else Tally {},
         responses.filter(it => has_same_seller(it, response)),
         subject,
       )
@@ -183,8 +191,9 @@ fn typed_tallies(responses: [Response], subject: Subject) -> Map<Text, Tally> {
     invariant are_typed_tallies(tallies, responses[..done], subject)
 
     if response.group_id != unlisted_id { continue }
-    so_far = tallies.get(response.typed_name) else Tally {}
-    tallies[response.typed_name] = so_far.plus(pair_in(response.comparison, subject))
+    name = response.typed_name else continue
+    so_far = tallies.get(name) else Tally {}
+    tallies[name] = so_far.plus(pair_in(response.comparison, subject))
   }
 
   tallies
@@ -230,7 +239,7 @@ pub fn tally_where(
 }
 
 // Returns a tally of one pair, or an empty one if either rating is missing.
-fn pair_in(comparison: Comparison, subject: Subject) -> Tally {
+pub fn pair_in(comparison: Comparison, subject: Subject) -> Tally {
   expected = comparison.expected.about(subject).rating else return Tally {}
   found = comparison.found.about(subject).rating else return Tally {}
   Tally { pairs: 1, expected, found }

@@ -1,7 +1,14 @@
 import ../share/answers { Answer, Answers, Rating }
 import ./plans { march }
 
-pub type Who = heron | otter | unlisted
+// Ibis and Toucan are typed names, and `unlisted` gave no name.
+pub type Who = heron | otter | direct | ibis | toucan | unlisted
+
+pub fn Who.is_seller(self) -> Bool { self is :heron | :otter | :direct }
+
+pub fn Who.typed_name(self) -> Text? {
+  if self is :ibis | :toucan { Text(@name) } else { none }
+}
 
 pub fn on_food(who: Who, expected: Rating?, found: Rating?) -> Response {
   comparison = Comparison {
@@ -9,7 +16,8 @@ pub fn on_food(who: Who, expected: Rating?, found: Rating?) -> Response {
     found: Answers { food: Answer { rating: found }, rooms: Answer { rating: 1 } },
   }
 
-  (group_id, typed_name, sold_by) = (who.name, "", who.name)
+  (group_id, typed_name, sold_by) =
+    (if who.is_seller() { who.name } else { unlisted_id }, who.typed_name(), who.name)
   Response {
     trip_id: "",
     guest_id: "",
@@ -20,6 +28,19 @@ pub fn on_food(who: Who, expected: Rating?, found: Rating?) -> Response {
     sold_by,
     comparison,
   }
+}
+
+pub type Family = silva | souza | lima | costa
+pub type PartySize = Int where 1 <= it <= 24
+
+// The first `size` members of a family travel together, and give the same ratings.
+pub data Stay { who: Who, family: Family, size: PartySize, expected: Rating, found: Rating? }
+
+pub fn responses_for(stays: [Stay]) -> List<Response> {
+  stays.flat_map(stay => List.filled_by(stay.size, number => Response {
+    ..on_food(stay.who, stay.expected, stay.found),
+    guest_id: "{stay.family.name}{number}",
+  }))
 }
 
 test "one guest's expectation is never set against another's review" {
@@ -42,7 +63,7 @@ test "every pair is counted once, under its own seller" (rows: List<(Who, Rating
   expect gaps.everyone
     == Tally { ..verdict.total(gaps.groups, gaps.unlisted), guests: min(rows.size, 1) }
   expect gaps.everyone.found - gaps.everyone.expected == rows.sum(row => Int(row.2) - row.1)
-  expect gaps.unlisted.pairs == rows.count(row => row.0 is :unlisted)
+  expect gaps.unlisted.pairs == rows.count(row => not row.0.is_seller())
   for group in gaps.groups {
     expect group.tally.found == rows.filter(row => row.0.name == group.id).sum(row => Int(row.2))
   }

@@ -71,7 +71,7 @@ pub fn responses_in(db: State, manager: Staff, period: Period, now: Moment) -> L
     guest: account.name_of(db, trip.guest_id),
     arrived_on: trip.arrives_on,
     group_id: agents.seller_of(db, trip)?.group_id() else unlisted_id,
-    typed_name: if trip.seller is some(:unlisted(name)) { unicode.name_key(name) } else { "" },
+    typed_name: if trip.seller is some(:unlisted(name)) { unicode.name_key(name) } else { none },
     sold_by: agents.sold_by(db, trip),
     comparison: access.comparison(db, User.of_staff(manager), id)
       else panic("a reviewed trip has a review"),
