@@ -1,8 +1,8 @@
 // The totals behind a gap. Averages are in whole tenths of a point, so that the figure on the
 // screen is exactly the one that's judged.
 
-// Fewer reviews than this could be one bad day, or one family.
-pub const enough_pairs = 3
+// Fewer guests than this could be one bad day, or one family.
+pub const enough_guests = 3
 
 // An average gap of half a point counts as a disappointment.
 pub const half_a_point = 5
@@ -17,14 +17,6 @@ pub fn Tally.plus(self, other: Tally) -> Tally {
     pairs: @pairs + other.pairs,
     expected: @expected + other.expected,
     found: @found + other.found,
-  }
-}
-
-pub fn Tally.without(self, part: Tally) -> Tally {
-  Tally {
-    pairs: @pairs - part.pairs,
-    expected: @expected - part.expected,
-    found: @found - part.found,
   }
 }
 
@@ -46,14 +38,7 @@ pub fn Tally.gap(self) -> Int? {
   average(@found - @expected, @pairs)
 }
 
-pub fn Tally.has_enough(self) -> Bool { @pairs >= enough_pairs }
-
-pub fn Tally.is_let_down(self) -> Bool {
-  // It takes three pairs, and a shortfall of 0.45 or more, which is shown as 0.5.
-  claim result == (@pairs >= 3 and 100 * (@expected - @found) >= 45 * @pairs)
-
-  @has_enough() and @gap() is some(gap) and gap <= -half_a_point
-}
+pub fn Tally.has_enough(self) -> Bool { @guests >= enough_guests }
 
 // The least gap among this many guests that isn't put down to chance. It's 3 divided by the square
 // root of their number, rounded up to a tenth, and at least 0.5.
@@ -68,12 +53,20 @@ pub fn bar_for(guests: Int) -> Int {
 expect [3, 4, 8, 9, 25, 35, 36, 20_000].map(bar_for) == [18, 15, 11, 10, 6, 6, 5, 5]
 
 pub fn Tally.is_clearly_let_down(self) -> Bool {
-  @guests >= enough_pairs and @gap() is some(gap) and gap <= -bar_for(@guests)
+  @has_enough() and @gap() is some(gap) and gap <= -bar_for(@guests)
+}
+
+pub fn Tally.is_clearly_worse_than(self, other: Tally) -> Bool {
+  fewer = min(@guests, other.guests)
+  fewer >= enough_guests
+    and @gap() is some(own_gap)
+    and other.gap() is some(other_gap)
+    and other_gap - own_gap >= bar_for(fewer)
 }
 
 // They're at −0.5 or worse, but that could be chance.
 pub fn Tally.is_worth_watching(self) -> Bool {
-  @guests >= enough_pairs and @falls_short() and not @is_clearly_let_down()
+  @has_enough() and @falls_short() and not @is_clearly_let_down()
 }
 
 pub fn Tally.falls_short(self) -> Bool { @gap() is some(gap) and gap <= -half_a_point }

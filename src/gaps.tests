@@ -59,9 +59,15 @@ test "a rating without its pair changes nothing" (
 
 test "every pair is counted once, under its own seller" (rows: List<(Who, Rating, Rating)>) {
   gaps = summarize(rows.map(((who, expected, found)) => on_food(who, expected, found)), :food)
+  parts = gaps.groups.map(group => group.tally) + [gaps.unlisted]
   expect gaps.everyone.pairs == rows.size
-  expect gaps.everyone
-    == Tally { ..verdict.total(gaps.groups, gaps.unlisted), guests: min(rows.size, 1) }
+  expect gaps.everyone == Tally {
+    guests: min(rows.size, 1),  // One person took all these trips.
+    pairs: parts.sum(it => it.pairs),
+    expected: parts.sum(it => it.expected),
+    found: parts.sum(it => it.found),
+  }
+
   expect gaps.everyone.found - gaps.everyone.expected == rows.sum(row => Int(row.2) - row.1)
   expect gaps.unlisted.pairs == rows.count(row => not row.0.is_seller())
   for group in gaps.groups {

@@ -72,11 +72,12 @@ test "the manager sees each subject's gap, and what it suggests" with scenarios,
       == "left: 42.5%; width: 32.5%;"
     expect tab.count(css("[data-subject=food] .short-of")) == 1
     expect tab.count(css("[data-subject=boat] .short-of")) == 0
+
+    // With so few guests, each of these gaps could be chance.
     expect tab.texts(css(".verdict"))
-      == ["Lives up to it", "Too few reviews", "Work at the lodge", "Likely oversold"]
-    expect tab.texts(css("[data-subject=wildlife] .finding")) == [
-      "Only guests of Otter Tours are let down. They expected 4.7, where other guests expected 3.0.",
-    ]
+      == ["Lives up to it", "Too few reviews", "Too early to say why", "Too early to say why"]
+    expect tab.texts(css("[data-subject=wildlife] .finding"))
+      == ["It falls short for some guests, but it takes more reviews to tell why."]
   })
 }
 

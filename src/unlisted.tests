@@ -59,13 +59,19 @@ fn first_verdict(manager: TestClient) -> Text {
 test "a typed agent's three reviews count against a verdict, whoever else typed a name"
     with scenarios, test_tabs {
   play(() => {
-    // These would be the lodge's fault, Otter's fault and nobody's.
-    (otter, ibis, toucan) = each((1, 4, 1), (1, 5, 1), (3, 5, 1))
+    // These would be the lodge's fault, and nobody's.
+    sellers_found = each(1, 3)
     manager = signed_in("admin")
-    three_stays(manager, "ann", :agent(manager.send(Server.agents.add("Otter Tours"))), otter)
-    three_stays(manager, "bo", :unlisted("Ibis"), ibis)
-    three_stays(manager, "cy", :unlisted("Toucan"), toucan)
-    expect first_verdict(manager) == "Mixed"
+    three_stays(
+      manager,
+      "ann",
+      :agent(manager.send(Server.agents.add("Otter Tours"))),
+      sellers_found,
+    )
+    three_stays(manager, "di", :direct, sellers_found)
+    three_stays(manager, "bo", :unlisted("Ibis"), 5)
+    three_stays(manager, "cy", :unlisted("Toucan"), 1)
+    expect first_verdict(manager) == "Too early to say why"
   })
 }
 

@@ -1,10 +1,10 @@
 // The manager's first screen: what each subject's gap suggests, and the gaps for each agent.
 import icons { Icon }
 import ../../share/periods { Period }
-import ../../share/tally { bar_for, enough_pairs, gap_text, score_text }
+import ../../share/tally { bar_for, enough_guests, gap_text, score_text }
 import ../../src/gaps { SubjectGaps }
 import ../../src/report
-import ./findings { VerdictBadge, explanation }
+import ./findings { VerdictBadges, explanation }
 import ./gap_line { GapLine, Legend }
 import ./gap_table { GapTable }
 import ./layout { Shell }
@@ -54,7 +54,7 @@ view TheBar() {
   <section class="the-bar">
     <h2>"Allowing for chance"</h2>
     <p>
-      "A few guests can be disappointed by bad luck alone. So a gap only counts against anyone once it reaches a bar, and the fewer the guests, the higher that is. Fewer than {enough_pairs} guests never count."
+      "A few guests can be disappointed by bad luck alone. So a gap only counts against anyone once it reaches a bar, and the fewer the guests, the higher that is. Fewer than {enough_guests} guests never count."
     </p>
     <dl class="stats">
       for guests in [3, 4, 9, 16, 25, 36] key guests {
@@ -87,7 +87,7 @@ view SubjectCard(gaps: SubjectGaps, period: Period) {
       />
       <Legend expected={@everyone.average_expected()} found={@everyone.average_found()}/>
     </div>
-    <VerdictBadge verdict={gaps.verdict}/>
+    <p class="verdicts"><VerdictBadges gaps={gaps}/></p>
     <p class="finding">{explanation(gaps)}</p>
     <a href="/gaps/{gaps.subject.name}?period={period.name}">"More on {gaps.subject.noun}"</a>
   </article>

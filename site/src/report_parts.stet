@@ -1,7 +1,7 @@
 // The pieces that the reports share.
 import ../../share/periods { Period }
 import ../../share/sellers { unlisted_id }
-import ../../share/tally { Tally, enough_pairs, gap_text, half_a_point }
+import ../../share/tally { Tally, gap_text, half_a_point }
 import ../../share/verdict { Group }
 import ../../src/gaps { SubjectGaps }
 
@@ -22,7 +22,7 @@ pub view PeriodPicker(edit period: Period, ...select) {
 // A gap is only colored when there are enough guests to go by, and only red if it reaches their
 // bar.
 pub fn tone(tally: Tally) -> Literal {
-  if tally.guests < enough_pairs { return "faint" }
+  if not tally.has_enough() { return "faint" }
   gap = tally.gap() else 0
   if tally.is_clearly_let_down() {
     return if gap <= -3 * half_a_point { "far-worse" } else { "worse" }

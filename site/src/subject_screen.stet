@@ -6,7 +6,7 @@ import ../../share/sellers { unlisted_id }
 import ../../share/verdict { Group }
 import ../../src/subject_report { Remark }
 import ./comparison { BeforeAndAfter, Outcome }
-import ./findings { VerdictBadge, explanation }
+import ./findings { VerdictBadges, explanation }
 import ./gap_line { Axis, GapLine, Legend }
 import ./layout { BackLink, Shell }
 import ./month_chart { MonthChart }
@@ -31,7 +31,7 @@ view SubjectScreen(
       <h1>
         <SubjectIcon subject={subject}/>
         {subject.label}
-        <VerdictBadge verdict={@report.gaps.verdict}/>
+        <VerdictBadges gaps={@report.gaps}/>
       </h1>
       <p>{explanation(@report.gaps)}</p>
     </hgroup>
