@@ -12,7 +12,8 @@ import ./agents
 import ./gaps { Response, SubjectGaps }
 import ./state { State, Trip }
 
-pub data Overview { review_count: Int, subjects: List<SubjectGaps> }
+// `unassigned_count` is how many of the reviews have a typed name that counts for no agent yet.
+pub data Overview { review_count: Int, unassigned_count: Int, subjects: List<SubjectGaps> }
 
 export query overview(manager: Staff, db: State, now: Now, period: Period) -> Overview {
   spec all = responses_in(db, manager, period, now)
@@ -27,6 +28,7 @@ export query overview(manager: Staff, db: State, now: Now, period: Period) -> Ov
   responses = responses_in(db, manager, period, now)
   Overview {
     review_count: responses.size,
+    unassigned_count: responses.count(it => it.source() is :typed(_)),
     subjects: Subject.all.map(subject => gaps.summarize(responses, subject)),
   }
 }

@@ -7,6 +7,7 @@ import ./desk { arrived_on }
 import ./main { play }
 import ./plans { Plan, plan_for, rated }
 import ./trips
+import ./unlisted
 
 // Takes a new guest through a whole trip.
 pub fn stay(manager: TestClient, name: Str, seller: Seller, expected: Answers, found: Answers) {
@@ -160,5 +161,86 @@ test "a guest can't see the gaps" with scenarios, test_tabs {
     ann = joined("ann")
     expect ann.send(Server.report.overview(:ever)) fails e and e.kind is :forbidden
     expect ann.open_tab("/gaps").is_visible("You don't have permission to do that.")
+  })
+}
+
+pub fn food_verdicts(manager: TestClient, period: Period = :ever) -> List<Text> {
+  manager.open_tab("/gaps?period={period.name}").texts(css("[data-subject=food] .verdict"))
+}
+
+pub fn named_for_food(manager: TestClient) -> List<Text> {
+  manager.send(Server.report.overview(:ever)).subjects[2].oversold.map(it => it.seller.name)
+}
+
+test "eight guests make a seller worth watching, and a ninth names them" with scenarios, test_tabs {
+  play(() => {
+    otter = listed(signed_in("admin"), "Otter")
+    dine(signed_in("admin"), "early", otter, 1, -1)
+    wait(40 * 24h)
+    manager = signed_in("admin")
+    dine(manager, "ann", otter, 8, -1)
+    dine(manager, "bo", listed(manager, "Heron"), 10, 0)
+    expect food_verdicts(manager, :month) == ["Lives up to it"]
+    expect food_verdicts(manager) == ["Likely oversold"] and named_for_food(manager) == ["Otter"]
+
+    tab = manager.open_tab("/gaps?period=month")
+    expect tab.texts(css(".watched")) == ["Worth watching: Otter."]
+    expect tab.texts(css("td .amber b")) == ["−1.0"]
+    tab.type("Period", "All time")
+    expect tab.count(css(".watched")) == 0 and tab.texts(css("td .worse b")) == ["−1.0"]
+  })
+}
+
+test "two sellers are both named, and the lodge isn't blamed for them" with scenarios, test_tabs {
+  play(() => {
+    manager = signed_in("admin")
+    dine(manager, "ann", listed(manager, "Otter"), 9, -2)
+    dine(manager, "bo", listed(manager, "Heron"), 9, -2)
+    dine(manager, "cy", :direct, 18, 0)
+    expect food_verdicts(manager) == ["Likely oversold"]
+    tab = manager.open_tab("/gaps")
+    for name in ["Heron", "Otter"] {
+      expect tab.has_text(css("[data-subject=food]"), "Guests of {name} are clearly more let down")
+    }
+  })
+}
+
+test "three guests only spare the lodge if they're clearly better off" with scenarios, test_tabs {
+  play(() => {
+    (gap, is_typed, shown) =
+      each((0, false, "Work at the lodge"), (1, false, "Mixed"), (1, true, "Mixed"))
+    manager = signed_in("admin")
+    dine(manager, "ann", listed(manager, "Otter"), 20, -1)
+    dine(manager, "bo", listed(manager, "Heron"), 20, -1)
+    dine(
+      manager,
+      "cy",
+      if is_typed { :unlisted("Tapir") } else { listed(manager, "Tapir") },
+      3,
+      gap,
+    )
+    expect food_verdicts(manager) == [shown] and named_for_food(manager).is_empty()
+  })
+}
+
+test "a typed name only helps to blame the lodge once it's another seller's"
+    with scenarios, test_tabs {
+  play(() => {
+    manager = signed_in("admin")
+    (otter, heron) = (listed(manager, "Otter"), listed(manager, "Heron"))
+    dine(manager, "ann", otter, 9, -2)
+    dine(manager, "bo", :unlisted("Oter Tours"), 9, -2)
+    expect food_verdicts(manager) == ["Too early to say why"]
+    tab = manager.open_tab("/gaps")
+    expect tab.has_text(css(".to-assign"), "9 reviews have a typed name to assign.")
+    tab.click("Assign names")
+    expect tab.is_visible("Assign Oter Tours")
+
+    is_otter = each(true, false)
+    meant = if is_otter { otter } else { heron }
+    manager.send(Server.unlisted.assign("Oter Tours", meant.group_id()))
+    expect food_verdicts(manager)
+      == [if is_otter { "Too early to say why" } else { "Work at the lodge" }]
+    expect manager.open_tab("/gaps").count(css(".to-assign")) == 0
   })
 }

@@ -11,7 +11,7 @@ article h2 { flex: 1; font-size: 1.2rem; white-space: nowrap }
 .faint { color: var(--muted-foreground) }
 article > .guests { display: flex; align-items: baseline; justify-content: end; gap: 0.5rem; margin-block: -1rem -0.3rem; font-size: 0.8rem }
 .verdicts { display: flex; flex-wrap: wrap; gap: 0.4rem }
-.finding { font-size: 0.93rem; overflow-wrap: anywhere }
+.finding, .watched { font-size: 0.93rem; overflow-wrap: anywhere }
 
 /* The link covers its card. */
 article > a { margin-top: auto; font-size: 0.9rem }

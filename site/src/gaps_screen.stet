@@ -1,5 +1,6 @@
 // The manager's first screen: what each subject's gap suggests, and the gaps for each agent.
 import icons { Icon }
+import locale
 import ../../share/periods { Period }
 import ../../share/tally { bar_for, enough_guests, gap_text, score_text }
 import ../../src/gaps { SubjectGaps }
@@ -33,6 +34,12 @@ view GapsScreen(edit period: Period = :year) at "/gaps" in Shell {
   if @overview.review_count == 0 {
     <NoReviews/>
   } else {
+    if @overview.unassigned_count > 0 {
+      <p class="to-assign">
+        "{@overview.unassigned_count.with_noun("review has", "reviews have")} a typed name to assign. "
+        <a href="/agents">"Assign names"</a>
+      </p>
+    }
     <div class="subject-cards">
       for gaps in @overview.subjects { <SubjectCard gaps={gaps} period={@period}/> }
     </div>
@@ -69,6 +76,7 @@ view TheBar() {
 
 view SubjectCard(gaps: SubjectGaps, period: Period) {
   live everyone = gaps.everyone
+  live watched = gaps.groups.filter(it => it.tally.is_worth_watching()).map(it => it.name)
 
   <article class="card" data-subject={gaps.subject.name}>
     <header>
@@ -89,6 +97,9 @@ view SubjectCard(gaps: SubjectGaps, period: Period) {
     </div>
     <p class="verdicts"><VerdictBadges gaps={gaps}/></p>
     <p class="finding">{explanation(gaps)}</p>
+    if not @watched.is_empty() {
+      <p class="watched">"Worth watching: {locale.list(@watched)}."</p>
+    }
     <a href="/gaps/{gaps.subject.name}?period={period.name}">"More on {gaps.subject.noun}"</a>
   </article>
 }
