@@ -60,6 +60,10 @@ pub fn Comparison.gap(self, subject: Subject) -> Int? {
   (try @found.about(subject).rating) - (try @expected.about(subject).rating)
 }
 
+pub fn Comparison.has_note(self, subject: Subject) -> Bool {
+  not @expected.about(subject).note.is_blank() or not @found.about(subject).note.is_blank()
+}
+
 // A gap is how far the rating moved from before the trip to after it, if there are both.
 pub spec fn is_gap(gap: Int?, before: Answer, after: Answer) -> Bool {
   match (before.rating, after.rating) {

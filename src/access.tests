@@ -12,6 +12,7 @@ import ./plans { plan_for, rated }
 import ./agents
 import ./trips
 import ./unlisted
+import ./seller_report
 import ./subject_report
 
 // This fails if a user can see or change what's another's, or use what's only for staff. It finds
@@ -66,6 +67,8 @@ test "nothing tells anyone, even its guest, what an arrived trip's expectations 
     bo.send(Server.trips.review(arrived_on(bo, admin, one), rated(3, 3, 3, 3)))
     _ = bo.send(Server.plans.start(plan_for(rated(3, 3, 3, 3), :unlisted("Ibis"))))
     admin.send(Server.unlisted.assign("Ibis", none))
+    _ = admin.send(Server.seller_report.read("direct", :ever, 0))
+    _ = admin.send(Server.seller_report.sheet("direct", :ever))
     for subject in Subject.all {
       _ = admin.send(Server.subject_report.read(subject, :ever, none, 0))
     }
@@ -74,7 +77,8 @@ test "nothing tells anyone, even its guest, what an arrived trip's expectations 
 
 const only_for_managers: List<Text> = [
   "/_calls/agents/*", "/_calls/desk/*", "/_calls/outreach/*", "/_calls/people/*",
-  "/_calls/report/*", "/_calls/subject_report/*", "/_calls/unlisted/*", "/reviews.csv",
+  "/_calls/report/*", "/_calls/seller_report/*", "/_calls/subject_report/*", "/_calls/unlisted/*",
+  "/reviews.csv",
 ]
 
 // This sends thousands of made-up requests, and fails on a broken rule, a panic or a 500.

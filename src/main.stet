@@ -19,6 +19,7 @@ import ./plans
 import ./report
 import ./routes
 import ./secrecy
+import ./seller_report
 import ./spreadsheet
 import ./state { database }
 import ./subject_report
@@ -35,6 +36,8 @@ claim never uses private_rows.read_as except [
   desk.review,
   report.overview,
   subject_report.read,
+  seller_report.read,
+  seller_report.sheet,
   spreadsheet.all_reviews,
 ]
 

@@ -11,6 +11,7 @@ import ./plans
 import ./reminder_mail
 import ./report
 import ./reset
+import ./seller_report
 import ./spreadsheet
 import ./state { database }
 import ./subject_report
@@ -34,6 +35,7 @@ pub fn add(edit router: backend.Router) {
   plans.add_routes(edit router)
   report.add_routes(edit router)
   reset.add_routes(edit router)
+  seller_report.add_routes(edit router)
   subject_report.add_routes(edit router)
   trips.add_routes(edit router)
   unlisted.add_routes(edit router)

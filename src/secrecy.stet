@@ -7,6 +7,7 @@ import ../share/periods { Period }
 import ./desk
 import ./plans { Plan }
 import ./report
+import ./seller_report
 import ./spreadsheet
 import ./state { State, Survey }
 import ./subject_report
@@ -127,6 +128,51 @@ pub fn subject_report_keeps(
   responses_after = report.responses_in(db, manager, period, now)
   prove identical(responses, responses_after)
   after = outcome(() => subject_report.read(manager, db, now, subject, period, seller, page))
+  proof_only(identical(before, after))
+}
+
+pub fn seller_page_keeps(
+  edit db: State,
+  secret: Secret,
+  manager: Staff,
+  now: Now,
+  id: Text,
+  period: Period,
+  page: u16,
+) -> ProofOnly<Bool> fails nothing {
+  claim result
+
+  if not secret.is_kept_from_managers(db) { return proof_only(true) }
+  responses = report.responses_in(db, manager, period, now)
+  before = outcome(() => seller_report.read(manager, db, now, id, period, page))
+  secret.put_in(edit db)
+
+  // The report is made from these alone.
+  responses_after = report.responses_in(db, manager, period, now)
+  prove identical(responses, responses_after)
+  after = outcome(() => seller_report.read(manager, db, now, id, period, page))
+  proof_only(identical(before, after))
+}
+
+pub fn seller_sheet_keeps(
+  edit db: State,
+  secret: Secret,
+  manager: Staff,
+  now: Now,
+  id: Text,
+  period: Period,
+) -> ProofOnly<Bool> fails nothing {
+  claim result
+
+  if not secret.is_kept_from_managers(db) { return proof_only(true) }
+  responses = report.responses_in(db, manager, period, now)
+  before = outcome(() => seller_report.sheet(manager, db, now, id, period))
+  secret.put_in(edit db)
+
+  // The report is made from these alone.
+  responses_after = report.responses_in(db, manager, period, now)
+  prove identical(responses, responses_after)
+  after = outcome(() => seller_report.sheet(manager, db, now, id, period))
   proof_only(identical(before, after))
 }
 

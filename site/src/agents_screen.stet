@@ -49,7 +49,11 @@ view AgentRow(agent: ListedAgent) {
     if @is_renaming {
       <RenameForm agent={agent} on.close={@is_renaming = false}/>
     } else {
-      <div><strong class="agent-name" class.muted={not @is_offered}>{agent.name}</strong></div>
+      <div>
+        <a href="/agents/{agent.id}">
+          <strong class="agent-name" class.muted={not @is_offered}>{agent.name}</strong>
+        </a>
+      </div>
       <label>
         <input
           type="checkbox"

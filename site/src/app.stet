@@ -10,6 +10,7 @@ import ./gaps_screen
 import ./people_screen
 import ./reset_screens
 import ./review_screen
+import ./seller_screens
 import ./sign_in { SignInForm }
 import ./subject_screen
 import ./trip_screens

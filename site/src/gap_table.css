@@ -3,7 +3,7 @@
 .gap-table :global(:is(th, td):not(:first-child)) { padding-inline: 0.3rem 0; text-align: center }
 .gap-table :global(th:not(:first-child) button) { justify-content: center; width: 100% }
 .gap-table :global(td:first-child) { min-width: 0; overflow-wrap: anywhere }
-a { display: block; text-decoration: none }
+a:not(.name) { display: block; text-decoration: none }
 a:hover { filter: brightness(0.94) }
 
 @media (max-width: 36rem) {

@@ -3,6 +3,7 @@ import fields
 import extra/data_table
 import ../../share/answers { Subject }
 import ../../share/periods { Period }
+import ../../share/sellers { unlisted_id }
 import ../../share/tally { Tally, gap_text }
 import ../../src/gaps { SubjectGaps }
 import ./report_parts { GapChip, chance_label, groups_of }
@@ -46,8 +47,10 @@ pub view GapTable(subjects: List<SubjectGaps>, period: Period) {
         >
           <GapChip tally={tally}/>
         </a>
-      } else {
+      } else if row.id == unlisted_id {
         <strong>{row.name}</strong>
+      } else {
+        <a class="name" href="/agents/{row.id}?period={period.name}"><strong>{row.name}</strong></a>
       }
     }
   </data_table.Table>

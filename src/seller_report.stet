@@ -1,0 +1,91 @@
+// One seller's guests beside everyone else's: a page for the managers, and a sheet for the agent.
+import calls
+import time
+import server/backend { Now, Staff }
+import ../share/answers { Comparison, Subject }
+import ../share/lodge_time { lodge_date }
+import ../share/periods { Period }
+import ../share/sellers { direct_id }
+import ../share/tally { Tally }
+import ./gaps { Response, is_tally_of, tally_where }
+import ./report
+import ./state { State }
+
+pub data Sides { key subject: Subject, own: Tally, others: Tally }
+pub data NotedTrip { key trip_id: Text, guest: Text, arrived_on: time.Date, comparison: Comparison }
+
+// `noted` is one page, newest first.
+pub data SellerReport {
+  name: Text,
+  has_reviews: Bool,
+  subjects: List<Sides>,
+  noted: List<NotedTrip>,
+  has_older_notes: Bool,
+}
+
+// This leaves the lodge, so it has no place for a guest's name, note or date, or for another agent.
+// A side with too few guests has an empty tally.
+pub data Sheet { name: Text, today: time.Date, has_reviews: Bool, subjects: List<Sides> }
+
+const trips_per_page = 50
+
+// `id` is an agent's, or `direct_id`. `page` starts at 0.
+export query read(
+  manager: Staff,
+  db: State,
+  now: Now,
+  id: Text,
+  period: Period,
+  page: u16,
+) -> SellerReport {
+  report_on(name_of(db, id), report.responses_in(db, manager, period, now), id, page)
+}
+
+export query sheet(manager: Staff, db: State, now: Now, id: Text, period: Period) -> Sheet {
+  sheet_on(name_of(db, id), report.responses_in(db, manager, period, now), id, lodge_date(now))
+}
+
+fn name_of(db: State, id: Str) -> Text {
+  if id == direct_id { return "Direct bookings" }
+  db.agents.get(id)?.name else fail calls.not_found("That seller wasn't found.")
+}
+
+fn report_on(name: Text, responses: [Response], id: Str, page: u16) -> SellerReport {
+  noted = responses
+    .filter(it => it.group_id == id and Subject.all.any(subject => it.comparison.has_note(subject)))
+    .reversed()
+  from = min(Int(page) * trips_per_page, noted.size)
+  to = min(from + trips_per_page, noted.size)
+  SellerReport {
+    name,
+    has_reviews: responses.any(it => it.group_id == id),
+    subjects: Subject.all.map(subject => sides_of(responses, subject, id)),
+    noted: noted[from..to].map(it => NotedTrip {
+      trip_id: it.trip_id,
+      guest: it.guest,
+      arrived_on: it.arrived_on,
+      comparison: it.comparison,
+    }),
+    has_older_notes: to < noted.size,
+  }
+}
+
+fn sheet_on(name: Text, responses: [Response], id: Str, today: time.Date) -> Sheet {
+  subjects = Subject.all.map(subject => discreet_sides_of(responses, subject, id))
+  Sheet { name, today, has_reviews: responses.any(it => it.group_id == id), subjects }
+}
+
+fn sides_of(responses: [Response], subject: Subject, id: Str) -> Sides {
+  Sides {
+    subject,
+    own: tally_where(responses, subject, it => it.group_id == id),
+    others: tally_where(responses, subject, it => it.group_id != id),
+  }
+}
+
+fn discreet_sides_of(responses: [Response], subject: Subject, id: Str) -> Sides {
+  var sides = sides_of(responses, subject, id)
+  if not sides.own.has_enough() { sides.own = Tally {} }
+  if not sides.others.has_enough() { sides.others = Tally {} }
+  sides
+}

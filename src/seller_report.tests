@@ -1,0 +1,117 @@
+import test_tabs { BrowserTab, css }
+import server/scenarios { anonymous, wait }
+import ./account { joined, signed_in }
+import ./agents
+import ./desk { arrived_on }
+import ./main { play }
+import ./plans { plan_for, rated }
+import ./report { dine, food_verdicts, listed, named_for_food, stay, travel }
+
+fn cells(tab: BrowserTab, subject: Subject) -> Text {
+  tab.texts(css("[data-subject={subject.name}] td")).join(" | ")
+}
+
+fn on_food(tab: BrowserTab) -> Text { copy tab.texts(css(".sentence"))[2] }
+
+test "the page has notes and small figures, and the sheet gives nobody away"
+    with scenarios, test_tabs {
+  play(() => {
+    manager = signed_in("admin")
+    (otter, heron) = (listed(manager, "Otter"), listed(manager, "Heron"))
+    for number in 1..=10 {
+      wildlife = if number <= 2 { 4 } else { 0 }
+      var hopes = rated(0, 0, 5, wildlife), found = rated(0, 0, 3, wildlife / 4)
+      (hopes.food.note, found.food.note) = ("Feast {number}", "Rice {number}")
+      if number == 10 {
+        _ = arrived_on(joined("sealed"), manager, plan_for(hopes, otter))
+      } else {
+        stay(manager, "zuleika{number}", otter, hopes, found)
+      }
+
+      stay(manager, "bo{number}", heron, rated(0, 0, 3, 3), rated(0, 0, 3, 3))
+    }
+
+    // This comes first, since the browser's other tabs add to what it has received.
+    paper = manager.open_tab("/agents/{otter.group_id()}/sheet?period=quarter")
+    for word in ["Heron", "zuleika", "Feast", "Rice"] {
+      expect not paper.received_text().contains(word) and not paper.screen().contains(word)
+    }
+
+    food = "5.0 | 3.0 | −2.0 | 9 | 3.0 | 3.0 | 0.0 | 10"
+    tab = manager.open_tab("/gaps?period=quarter")
+    tab.click("Otter")
+    expect cells(tab, :food) == food and on_food(tab).starts_with("It's likely oversold")
+    expect cells(tab, :wildlife) == "4.0 | 1.0 | −3.0 | 2 | 3.0 | 3.0 | 0.0 | 10"
+    expect tab.texts(css(".note")).chunks(2).map(it => it.join(""))
+      == List.filled_by(9, i => "“Feast {9 - i}”“Rice {9 - i}”")
+    expect not tab.received_text().contains("Feast 10")
+
+    tab.click("Sheet for the agent")
+    expect tab.address() == paper.address()
+    expect paper.texts(css("hgroup > *"))
+      == ["Otter", "Guest reviews · Last 90 days · March 1, 2027"]
+    expect cells(paper, :food) == food and on_food(paper).contains("we'd welcome a talk")
+    expect cells(paper, :wildlife) == "Too few reviews to show | 3.0 | 3.0 | 0.0 | 10"
+    expect manager.send(Server.seller_report.sheet(otter.group_id(), :ever)).subjects[3].own
+      == Tally {}
+
+    paper.visit("/agents/{heron.group_id()}/sheet")
+    expect cells(paper, :wildlife) == "3.0 | 3.0 | 0.0 | 10 | Too few reviews to show"
+    expect on_food(paper).starts_with("We're glad")
+  })
+}
+
+test "a seller isn't said to oversell what lets everyone down" with scenarios, test_tabs {
+  play(() => {
+    manager = signed_in("admin")
+    dine(manager, "ann", listed(manager, "Otter"), 9, -3)
+    dine(manager, "bo", listed(manager, "Heron"), 9, -1)
+    dine(manager, "cy", :direct, 9, -1)
+    expect food_verdicts(manager) == ["Work at the lodge", "Likely oversold"]
+    expect named_for_food(manager) == ["Otter"]
+    tab = manager.open_tab("/agents")
+    tab.click("Heron")
+    expect on_food(tab)
+      == "Their guests are let down, but not clearly more than everyone else; with 9 guests, a shortfall counts from 1.0."
+  })
+}
+
+test "one person's three trips are one guest's" with scenarios, test_tabs {
+  play(() => {
+    (manager, ann) = (signed_in("admin"), joined("ann"))
+    otter = listed(manager, "Otter")
+    for _ in 0..3 {
+      travel(manager, ann, otter, rated(0, 0, 5, 0), rated(0, 0, 1, 0))
+    }
+
+    expect food_verdicts(manager) == ["Too few reviews"]
+    dine(manager, "bo", listed(manager, "Heron"), 10, 0)
+    expect food_verdicts(manager) == ["Too early to say why"]
+    tab = manager.open_tab("/gaps")
+    expect tab.texts(css("article .gap"))[2] == "−0.9"
+      and tab.has_text(css("[data-subject=food]"), "11 guests")
+    tab.click("Otter")
+    expect cells(tab, :food).starts_with("5.0 | 1.0 | −4.0 | 1 |")
+    tab.click("Sheet for the agent")
+    expect cells(tab, :food) == "Too few reviews to show | 3.0 | 3.0 | 0.0 | 10"
+    expect on_food(tab) == "We haven't yet heard from enough of your guests to say."
+  })
+}
+
+test "every seller has a page and a sheet, which only managers open" with scenarios, test_tabs {
+  play(() => {
+    (manager, ann, ending) = (signed_in("admin"), joined("ann"), each("", "/sheet"))
+    otter = listed(manager, "Otter").group_id()
+    manager.send(Server.agents.set_offered(otter, false))
+    for id in [otter, "direct"] {
+      address = "/agents/{id}{ending}"
+      expect manager.open_tab(address).has_text(css("main"), "no reviews")
+      expect ann.open_tab(address).is_visible("You don't have permission to do that.")
+      expect anonymous().open_tab(address).is_visible("Password")
+    }
+
+    for id in ["made-up", "unlisted"] {
+      expect manager.open_tab("/agents/{id}{ending}").is_visible("That seller wasn't found.")
+    }
+  })
+}
