@@ -44,19 +44,41 @@ pub fn Tally.has_enough(self) -> Bool { @guests >= enough_guests }
 // root of their number, rounded up to a tenth, and at least 0.5.
 pub fn bar_for(guests: Int) -> Int {
   require guests > 0
+  claim every size: Int { (size >= result) == reaches_bar(size, guests) }
 
   var tenths = half_a_point
-  while tenths * tenths * guests < 30 * 30 { tenths += 1 }
+  while tenths * tenths * guests < 30 * 30 {
+    invariant 5 <= tenths <= 30 and every size in 5..tenths { not reaches_bar(size, guests) }
+
+    tenths += 1
+  }
+
   tenths
+}
+
+// Squaring `tenths / 10 >= 3 / √guests` leaves nothing to round.
+pub spec fn reaches_bar(tenths: Int, guests: Int) -> Bool {
+  tenths >= 5 and tenths * tenths * guests >= 900
 }
 
 expect [3, 4, 8, 9, 25, 35, 36, 20_000].map(bar_for) == [18, 15, 11, 10, 6, 6, 5, 5]
 
 pub fn Tally.is_clearly_let_down(self) -> Bool {
+  claim result
+    == (@guests >= 3
+      and in_tenths(@found - @expected, @pairs) is some(shown)
+      and reaches_bar(-shown, @guests))
+
   @has_enough() and @gap() is some(gap) and gap <= -bar_for(@guests)
 }
 
 pub fn Tally.is_clearly_worse_than(self, other: Tally) -> Bool {
+  claim result
+    == (min(@guests, other.guests) >= 3
+      and in_tenths(@found - @expected, @pairs) is some(low)
+      and in_tenths(other.found - other.expected, other.pairs) is some(high)
+      and reaches_bar(high - low, min(@guests, other.guests)))
+
   fewer = min(@guests, other.guests)
   fewer >= enough_guests
     and @gap() is some(own_gap)

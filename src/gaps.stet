@@ -6,7 +6,9 @@ import ../share/sellers { unlisted_id }
 import ../share/tally { Tally }
 import ../share/verdict { Group, Oversold, Verdict }
 import ./breakdown { Breakdown }
+import ./counting { exact, head_count, is_pair_by, one_more }
 import ./judging { is_named, judge }
+import ./verdict_rules { is_accused, is_verdict_on }
 
 // One reviewed trip. `typed_name` tells the unlisted agents apart, and is none if none was typed.
 pub data Response {
@@ -45,10 +47,15 @@ pub fn summarize(responses: [Response], subject: Subject) -> SubjectGaps {
   groups =
     sellers_in(responses).map(((id, name)) => Group { id, name, tally: counted.only(:seller(id)) })
 
-  oversold = groups
-    .filter(group => is_named(counted, :seller(group.id)))
-    .map(seller => Oversold { seller, others: counted.without(:seller(seller.id)) })
+  prove every group in groups {
+    is_tally_of(group.tally, responses.filter(it => it.group_id == group.id), subject)
+  } by {
+    filter_same(responses, it => it.group_id == group.id, it => it.source() == :seller(group.id))
+    prove exact(counted.only(:seller(group.id)))
+      == counting.totals_through(responses, subject, :seller(group.id))
+  }
 
+  oversold = oversold_among(groups, counted, responses, subject)
   SubjectGaps {
     subject,
     everyone: counted.everyone,
@@ -75,6 +82,43 @@ pub spec fn is_summary_of(gaps: SubjectGaps, responses: [Response], subject: Sub
       response.group_id == unlisted_id or any group in gaps.groups { group.id == response.group_id }
     }
     and gaps.groups.all_distinct(group => group.id)
+    and is_verdict_on(gaps.verdict, responses, subject)
+    and names_the_accused(gaps.oversold, gaps.groups, responses, subject)
+}
+
+fn oversold_among(
+  groups: [Group],
+  counted: Breakdown,
+  all: [Response],
+  subject: Subject,
+) -> List<Oversold> {
+  proved require breakdown.is_breakdown_of(counted, all, subject)
+  claim names_the_accused(result, groups, all, subject)
+
+  var named = List<Oversold>()
+  for done, seller in groups {
+    invariant names_the_accused(named, groups[..done], all, subject)
+
+    is_suspect = is_named(counted, :seller(seller.id))
+    prove is_suspect == is_accused(all, subject, :seller(seller.id))
+    if is_suspect {
+      named.push(Oversold { seller, others: counted.without(:seller(seller.id)) })
+    }
+  }
+
+  named
+}
+
+spec fn names_the_accused(
+  named: [Oversold],
+  groups: [Group],
+  all: [Response],
+  subject: Subject,
+) -> Bool {
+  named.map(it => it.seller) == groups.filter(it => is_accused(all, subject, :seller(it.id)))
+    and every it in named {
+      exact(it.others) == counting.totals_besides(all, subject, :seller(it.seller.id))
+    }
 }
 
 // Returns each one's id and name.
@@ -114,11 +158,18 @@ pub fn tally_where(
   var tally = Tally {}, seen = Set<Text>()
   for done, response in responses {
     invariant is_tally_of(tally, responses[..done].filter(is_wanted), subject)
+    invariant every id: Text {
+      seen.has(id) == any it in responses[..done] { is_wanted(it) and is_pair_by(it, id, subject) }
+    }
 
-    if not is_wanted(response) { continue }
+    spec before = tally
     pair = pair_in(response.comparison, subject)
-    tally = tally.plus(pair)
-    if pair.pairs > 0 and seen.add(response.guest_id) { tally.guests += 1 }
+    if is_wanted(response) and pair.pairs > 0 {
+      is_new = seen.add(response.guest_id)
+      tally = tally.plus(Tally { ..pair, guests: Int(is_new) })
+    }
+
+    proof one_more(responses, done, subject, is_wanted, exact(before), exact(tally))
   }
 
   tally
@@ -135,11 +186,12 @@ pub fn pair_in(comparison: Comparison, subject: Subject) -> Tally {
 pub spec fn is_tally_of(tally: Tally, responses: [Response], subject: Subject) -> Bool {
   paired = responses.filter(it => is_rated_twice(it, subject))
   tally.pairs == paired.size
+    and tally.guests == head_count(paired)
     and tally.expected == paired.sum(it => it.comparison.expected.about(subject).rating else 0)
     and tally.found == paired.sum(it => it.comparison.found.about(subject).rating else 0)
 }
 
-spec fn is_rated_twice(response: Response, subject: Subject) -> Bool {
+pub spec fn is_rated_twice(response: Response, subject: Subject) -> Bool {
   response.comparison.expected.about(subject).rating is not none
     and response.comparison.found.about(subject).rating is not none
 }

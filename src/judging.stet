@@ -1,35 +1,93 @@
 // Chooses a subject's verdict.
 import ../share/answers { Subject }
 import ../share/verdict { Verdict, is_oversold, many_guests, speaks_for_lodge }
-import ./breakdown { Breakdown }
+import ./breakdown { Breakdown, is_breakdown_of }
+import ./counting { totals_besides, totals_of }
 import ./gaps { Response, Source, tally_where }
+import ./verdict_rules { is_accused, is_down, is_fine, is_lodges_fault, is_spared, is_verdict_on }
 
-pub fn judge(counted: Breakdown, responses: [Response], subject: Subject) -> Verdict {
-  sources = Set.of(responses.map(it => it.source())).into_list()
+pub fn judge(counted: Breakdown, all: [Response], subject: Subject) -> Verdict {
+  proved require is_breakdown_of(counted, all, subject)
+  claim is_verdict_on(result, all, subject)
+
+  sources = sources_in(all)
   if not counted.everyone.has_enough() { return :too_few }
-  if blames_lodge(counted, sources, responses, subject) { return :lodge }
-  if sources.any(source => is_named(counted, source)) { return :oversold }
-  if lives_up(counted, sources) { return :fine }
+  if blames_lodge(counted, sources, all, subject) { return :lodge }
+  names_someone = sources.any(source => is_named(counted, source))
+  prove names_someone == any it in all { is_accused(all, subject, it.source()) }
+  if names_someone { return :oversold }
+  pleases = lives_up(counted, sources)
+  prove pleases == is_fine(all, subject)
+  if pleases { return :fine }
   if has_two_large_sellers(counted, sources) { :mixed } else { :unclear }
+}
+
+fn sources_in(all: [Response]) -> List<Source> {
+  claim are_sources_of(result, all)
+
+  Set.of(all.map(it => it.source())).keys()
+}
+
+spec fn are_sources_of(sources: [Source], all: [Response]) -> Bool {
+  every it in all {
+    any source in sources { it.source() == source }
+  }
+    and every source in sources {
+      any it in all { it.source() == source }
+    }
 }
 
 pub fn is_named(counted: Breakdown, source: Source) -> Bool {
   source is :seller(_) and is_oversold(counted.only(source), counted.without(source))
 }
 
-fn blames_lodge(
-  counted: Breakdown,
-  sources: [Source],
-  responses: [Response],
-  subject: Subject,
-) -> Bool {
-  if not counted.everyone.is_clearly_let_down() or is_held_back(counted, sources) { return false }
+fn blames_lodge(counted: Breakdown, sources: [Source], all: [Response], subject: Subject) -> Bool {
+  proved require is_breakdown_of(counted, all, subject) and are_sources_of(sources, all)
+  claim result == is_lodges_fault(all, subject)
+
+  if not counted.everyone.is_clearly_let_down() { return false }
+  is_doubted = is_held_back(counted, sources)
+  prove is_doubted == is_spared(all, subject)
+  if is_doubted { return false }
 
   // A typed name may be a misspelling of a seller's, so its guests can't be the second opinion.
-  sold = responses.filter(it => it.source() is :seller(_))
+  sold = all.filter(it => it.source() is :seller(_))
+  holds_without_named(counted, sold, all, subject) and holds_without_each(sold, sources, subject)
+}
+
+fn holds_without_named(
+  counted: Breakdown,
+  sold: [Response],
+  all: [Response],
+  subject: Subject,
+) -> Bool {
+  proved require is_breakdown_of(counted, all, subject)
+  claim result
+    == is_down(totals_of(sold.filter(it => not is_accused(all, subject, it.source())), subject))
+
+  var unnamed = List<Response>()
+  for done, response in sold {
+    invariant identical(
+      unnamed[..],
+      sold[..done].filter(it => not is_accused(all, subject, it.source()))[..],
+    )
+
+    is_left_out = is_named(counted, response.source())
+    prove is_left_out == is_accused(all, subject, response.source())
+    if not is_left_out { unnamed.push(response) }
+  }
+
+  proof filter_all(unnamed, _ => true)
+  tally_where(unnamed, subject, _ => true).is_clearly_let_down()
+}
+
+fn holds_without_each(sold: [Response], sources: [Source], subject: Subject) -> Bool {
+  claim result == every it in sources {
+    it is not :seller(_) or is_down(totals_besides(sold, subject, it))
+  }
+
   by_seller = Breakdown(sold, subject)
-  tally_where(sold, subject, it => not is_named(counted, it.source())).is_clearly_let_down()
-    and sources.all(it => it is not :seller(_) or by_seller.without(it).is_clearly_let_down())
+  sources.all(it => it is not :seller(_) or by_seller.without(it).is_clearly_let_down())
 }
 
 fn is_held_back(counted: Breakdown, sources: [Source]) -> Bool {

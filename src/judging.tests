@@ -96,13 +96,13 @@ fn model(all: [Stay]) -> Text {
     it => are_down(through(all, it)) and are_below(through(all, it), besides(all, it))
   )
   names = named.map(it => " {it.name}").join("")
-  is_spared = voices.any(
+  has_defender = voices.any(
     it => are_below(besides(all, it), through(all, it)) and shown_gap(through(all, it)) > -5.0
   )
   if are_down(all)
       and are_down(sold.filter(it => not named.has(it.who)))
       and sellers.all(it => are_down(besides(sold, it)))
-      and not is_spared {
+      and not has_defender {
     return "lodge{names}"
   }
 

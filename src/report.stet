@@ -43,6 +43,7 @@ pub fn responses_in(db: State, manager: Staff, period: Period, now: Moment) -> L
       and trip.stage is :reviewed
       and period.includes(trip.arrives_on, today)
       and access.is_saved_pair(db, response.trip_id, response.comparison)
+      and response.guest_id == trip.guest_id
       and response.arrived_on == trip.arrives_on
       and is_under_own_seller(db, response, trip)
   }
@@ -89,7 +90,7 @@ spec fn is_under_own_seller(db: State, response: Response, trip: Trip) -> Bool {
         or (db.agents.row(response.group_id) is some(agent)
           and unicode.name_key(agent.name) == response.typed_name
           and agent.name == response.sold_by))
-    none => response.group_id == "unlisted"
+    none => response.group_id == "unlisted" and response.typed_name is none
   }
 }
 

@@ -7,6 +7,7 @@ import ../share/lodge_time { lodge_date }
 import ../share/periods { Period }
 import ../share/sellers { direct_id }
 import ../share/tally { Tally }
+import ./counting { head_count }
 import ./gaps { Response, is_tally_of, tally_where }
 import ./report
 import ./state { State }
@@ -38,10 +39,33 @@ export query read(
   period: Period,
   page: u16,
 ) -> SellerReport {
+  spec all = report.responses_in(db, manager, period, now)
+  claim if succeeds {
+    result.subjects.size == 4
+      and every i, sides in result.subjects { are_sides_of(sides, all, Subject.all[i], id) }
+  }
+
   report_on(name_of(db, id), report.responses_in(db, manager, period, now), id, page)
 }
 
 export query sheet(manager: Staff, db: State, now: Now, id: Text, period: Period) -> Sheet {
+  spec all = report.responses_in(db, manager, period, now)
+  claim if succeeds {
+    result.subjects.size == 4
+      and every i, sides in result.subjects { are_discreet(sides, all, Subject.all[i], id) }
+  }
+
+  // Its only text is this seller's own name, and its only date is today's.
+  claim if succeeds {
+    if id == "direct" {
+      result.name == "Direct bookings"
+    } else {
+      db.agents.row(id)?.name == result.name
+    }
+  }
+
+  claim if succeeds { result.today == lodge_date(now) }
+
   sheet_on(name_of(db, id), report.responses_in(db, manager, period, now), id, lodge_date(now))
 }
 
@@ -76,6 +100,8 @@ fn sheet_on(name: Text, responses: [Response], id: Str, today: time.Date) -> She
 }
 
 fn sides_of(responses: [Response], subject: Subject, id: Str) -> Sides {
+  claim are_sides_of(result, responses, subject, id)
+
   Sides {
     subject,
     own: tally_where(responses, subject, it => it.group_id == id),
@@ -84,8 +110,28 @@ fn sides_of(responses: [Response], subject: Subject, id: Str) -> Sides {
 }
 
 fn discreet_sides_of(responses: [Response], subject: Subject, id: Str) -> Sides {
+  claim are_discreet(result, responses, subject, id)
+
   var sides = sides_of(responses, subject, id)
   if not sides.own.has_enough() { sides.own = Tally {} }
   if not sides.others.has_enough() { sides.others = Tally {} }
   sides
+}
+
+spec fn are_sides_of(sides: Sides, all: [Response], subject: Subject, id: Str) -> Bool {
+  sides.subject == subject
+    and is_tally_of(sides.own, all.filter(it => it.group_id == id), subject)
+    and is_tally_of(sides.others, all.filter(it => it.group_id != id), subject)
+}
+
+spec fn are_discreet(sides: Sides, all: [Response], subject: Subject, id: Str) -> Bool {
+  sides.subject == subject
+    and is_discreet(sides.own, all.filter(it => it.group_id == id), subject)
+    and is_discreet(sides.others, all.filter(it => it.group_id != id), subject)
+}
+
+// Fewer than three people leave no trace, and any more have their true figures.
+spec fn is_discreet(shown: Tally, trips: [Response], subject: Subject) -> Bool {
+  people = head_count(trips.filter(it => gaps.is_rated_twice(it, subject)))
+  if people < 3 { shown == Tally {} } else { is_tally_of(shown, trips, subject) }
 }
