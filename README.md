@@ -3,7 +3,7 @@
 Guest reviews for a jungle lodge, taken once before the boat trip and once after, to tell poor service from misleading promises.
 
 - **Guests** rate what they expect of the boat ride, rooms, food and wildlife, and say who sold them the trip. Those answers are sealed when they arrive. After their review, they see the two side by side.
-- **Managers** add guests, mark arrivals, send reminders and keep the list of agents. They see the gap for each subject and agent, what it suggests, how it has moved by month, and what guests wrote. They can download it all as a spreadsheet.
+- **Managers** add guests, mark arrivals, send reminders and keep the list of agents. They see the gap for each subject and agent, what it suggests, how it has moved by month, and what guests wrote. Each seller has a page, and a sheet to print for the agent. Managers can download it all as a spreadsheet.
 - **Admins** are managers who also give out roles. Any admin can demote or disable another.
 
 NOTES.md has the rules, and the questions that the brief left open.
@@ -18,7 +18,7 @@ Open http://127.0.0.1:8081 and sign in as that admin. To try it as a guest, crea
     stet test --scripts     # runs the tests, and opens the built page in Chromium
     stet accept             # records the stored types, after they change
 
-Start reading at src/state.stet, which has the data and its rules, and src/access.stet, which says who sees what. src/gaps.stet adds up the gaps, and share/verdict.stet says what they suggest. The page starts in site/src/app.stet.
+Start reading at src/state.stet, which has the data and its rules, and src/access.stet, which says who sees what. src/gaps.stet adds up the gaps, and src/judging.stet says what they suggest. The page starts in site/src/app.stet.
 
 ## What's proved
 
@@ -36,15 +36,15 @@ The proofs take Stet's store and sign-in on trust, and are about calls that retu
 - Nobody gets a trip's expectations between its arrival and its review, apart from the repeat that's under "Where the seal stops". Before arrival only its guest gets them. After the review, its guest and the managers get both sets of answers, and nobody else does.
 - A guest is sent all of their trips, and a manager who opens a reviewed trip gets its review.
 - The answers that are sent for a trip are the ones that were saved for it, with the expectations as "expected" and the review as "found".
-- Only six routes can look inside saved answers, and no mail can. For those six, no reply or refusal depends on answers that the caller may not see (src/secrecy.stet). Managers can tell whether a guest has answered. Only src/state.stet can write those tables, so no route can unseal a row by copying it to another trip. Any code could still compare a saved row with an exact guess, and that no other route does is only tested.
+- Only eight routes can look inside saved answers, and no mail can. For those eight, no reply or refusal depends on answers that the caller may not see (src/secrecy.stet). Managers can tell whether a guest has answered. Only src/state.stet can write those tables, so no route can unseal a row by copying it to another trip. Any code could still compare a saved row with an exact guess, and that no other route does is only tested.
 
 **Gaps,** as the server sends them
 - A report is made from each reviewed trip of its period, just once, under its own agent, whether the guest chose that agent or typed their name. A listed agent's figures carry that agent's name. Where a period begins, the lodge's date, and the other names that are shown are only tested.
 - The totals for a subject, for each agent and for each month come from just those guests who rated it both times on one trip. An average is right to the nearest tenth. Which months are shown is only tested.
 - One guest's gap is found minus expected, and there's none unless they rated the subject both times. That holds for the side-by-side cards, the remarks and a row of the spreadsheet, whose cells are in the right order. Which remarks are listed, and putting the rows into the file, are only tested.
 - "Work at the lodge", "Likely oversold", "Lives up to it" and "Too few reviews" are each given exactly when their rule is met. Choosing between the other two verdicts is only tested.
-- The lodge is never blamed while an agent has three or more reviews and their guests aren't let down. A subject is never called fine while they are. Here and in the next line, a typed name that isn't on the list counts as an agent too, and a misspelling as a different one.
-- An agent is never accused on fewer than three reviews, or while another agent's guests count as let down too. Their rounded gap has to be at least 0.5 worse than everyone else's together, which is at least 0.4 before rounding.
+- A person counts once in each figure. A seller is named exactly when three or more of their guests fall short by the bar, and clearly more than everyone else. The lodge is never blamed on one seller's guests alone.
+- A seller's page has their guests' totals and everyone else's. So does the sheet, but a side with fewer than three people is sent empty. Its only text is the seller's name, and its only date is today's. The page's notes are only tested, and that the sheet fits one A4 page isn't tested.
 
 **Reminders**
 - Each try to send one first looks at the trip, and sends nothing if it has gone, if its guest has answered or is disabled, or if they've arrived and haven't been reminded since. A mail that's already on its way to the relay isn't called back, and invitations aren't covered. That a reminder which is still wanted arrives at its guest's address, and replaces an earlier one, is only tested.
@@ -63,7 +63,7 @@ A page that's in view at the arrival still shows them until it notices. That tak
 
 ## Stet's parts
 
-The page uses the starter's look, data_table, dialog, toasts, tabs, menus, icons and drafts. It leaves combobox, since a lodge has few agents and a phone's own select suits that, and tooltips, since every figure is printed beside its drawing. Stet has no part for charts, so those are plain HTML and CSS.
+The page uses the starter's look, data_table, dialog, toasts, tabs, menus, icons and drafts. It leaves combobox, since a lodge has few agents and a phone's own select suits that, and tooltips, since every figure is printed beside its drawing. A seller's figures are plain tables, since they have two fixed rows and a cell that spans the columns. Stet has no part for charts, so those are plain HTML and CSS.
 
 ## Putting it online
 Stet's pages are experimental.
