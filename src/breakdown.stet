@@ -15,52 +15,52 @@ pub type Breakdown {
   loyal: Map<Source, Int> = Map(),
 }
 
-pub fn Breakdown.new(responses: [Response], subject: Subject) -> Breakdown {
-  claim is_breakdown_of(result, responses, subject)
+// It picks the wanted reviews as it goes, since a filtered list would be a copy of all their notes.
+pub fn Breakdown.new(
+  responses: [Response],
+  subject: Subject,
+  is_wanted: fn(Response) -> Bool,
+) -> Breakdown {
+  claim is_breakdown_of(result, responses.filter(is_wanted), subject)
 
   var counted = Breakdown {}, sources_by_guest = Map<Text, List<Source>>()
+  spec var trips = List<Response>()
   for done, response in responses {
-    invariant exact(counted.everyone) == totals_of(responses[..done].filter(_ => true), subject)
-    invariant every one: Source {
-      exact(counted.only(one)) == totals_through(responses[..done], subject, one)
-    }
-
-    invariant every one: Source {
-      rest(counted, one) == totals_besides(responses[..done], subject, one)
-    }
-
+    invariant identical(trips, responses[..done].filter(is_wanted))
+    invariant is_breakdown_of(counted, trips, subject)
     invariant every _, sources in sources_by_guest { sources.all_distinct(it => it) }
     invariant every id: Text {
       every one: Source {
         (sources_by_guest.get(id) is some(sources) and sources.has(one))
-          == came_through(one, id, responses[..done], subject)
+          == came_through(one, id, trips, subject)
       }
     }
 
+    if not is_wanted(response) { continue }
     spec before = counted
+    spec last = trips.size
+    spec was = trips
+    spec trips += [response]
+    prove identical(trips[..last], was[..])
+    prove identical(trips[..last + 1], trips[..])
     pair = pair_in(response.comparison, subject)
     if pair.pairs > 0 {
       source = response.source()
       edit earlier = sources_by_guest.get_or_insert(response.guest_id, [])
-      proof other_sources(earlier, responses[..done], subject, response.guest_id)
+      proof other_sources(earlier, trips[..last], subject, response.guest_id)
       counted.add(pair, source, earlier)
       if not earlier.has(source) { earlier.push(source) }
     }
 
-    proof one_more(
-      responses,
-      done,
-      subject,
-      _ => true,
-      exact(before.everyone),
-      exact(counted.everyone),
-    )
+    proof filter_all(trips[..last], _ => true)
+    proof filter_all(trips, _ => true)
+    proof one_more(trips, last, subject, _ => true, exact(before.everyone), exact(counted.everyone))
     prove every one: Source {
-      exact(counted.only(one)) == totals_through(responses[..done + 1], subject, one)
+      exact(counted.only(one)) == totals_through(trips, subject, one)
     } by {
       one_more(
-        responses,
-        done,
+        trips,
+        last,
         subject,
         it => it.source() == one,
         exact(before.only(one)),
@@ -68,12 +68,10 @@ pub fn Breakdown.new(responses: [Response], subject: Subject) -> Breakdown {
       )
     }
 
-    prove every one: Source {
-      rest(counted, one) == totals_besides(responses[..done + 1], subject, one)
-    } by {
+    prove every one: Source { rest(counted, one) == totals_besides(trips, subject, one) } by {
       one_more(
-        responses,
-        done,
+        trips,
+        last,
         subject,
         it => it.source() != one,
         rest(before, one),
@@ -82,7 +80,6 @@ pub fn Breakdown.new(responses: [Response], subject: Subject) -> Breakdown {
     }
   }
 
-  proof filter_all(responses, _ => true)
   counted
 }
 

@@ -43,7 +43,8 @@ pub data SubjectGaps {
 pub fn summarize(responses: [Response], subject: Subject) -> SubjectGaps {
   claim is_summary_of(result, responses, subject)
 
-  counted = Breakdown(responses, subject)
+  counted = Breakdown(responses, subject, _ => true)
+  proof filter_all(responses, _ => true)
   groups =
     sellers_in(responses).map(((id, name)) => Group { id, name, tally: counted.only(:seller(id)) })
 

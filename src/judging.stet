@@ -50,43 +50,31 @@ fn blames_lodge(counted: Breakdown, sources: [Source], all: [Response], subject:
   prove is_doubted == is_spared(all, subject)
   if is_doubted { return false }
 
-  // A typed name may be a misspelling of a seller's, so its guests can't be the second opinion.
-  sold = all.filter(it => it.source() is :seller(_))
-  holds_without_named(counted, sold, all, subject) and holds_without_each(sold, sources, subject)
+  holds_without_named(counted, all, subject) and holds_without_each(sources, all, subject)
 }
 
-fn holds_without_named(
-  counted: Breakdown,
-  sold: [Response],
-  all: [Response],
-  subject: Subject,
-) -> Bool {
+// These two leave out typed names. One may be a misspelling of a seller's, so its guests can't be
+// the second opinion.
+fn holds_without_named(counted: Breakdown, all: [Response], subject: Subject) -> Bool {
   proved require is_breakdown_of(counted, all, subject)
+  spec sold = all.filter(it => it.source() is :seller(_))
   claim result
     == is_down(totals_of(sold.filter(it => not is_accused(all, subject, it.source())), subject))
 
-  var unnamed = List<Response>()
-  for done, response in sold {
-    invariant identical(
-      unnamed[..],
-      sold[..done].filter(it => not is_accused(all, subject, it.source()))[..],
-    )
-
-    is_left_out = is_named(counted, response.source())
-    prove is_left_out == is_accused(all, subject, response.source())
-    if not is_left_out { unnamed.push(response) }
-  }
-
-  proof filter_all(unnamed, _ => true)
-  tally_where(unnamed, subject, _ => true).is_clearly_let_down()
+  tally_where(all, subject, it => is_unnamed_seller(counted, it.source())).is_clearly_let_down()
 }
 
-fn holds_without_each(sold: [Response], sources: [Source], subject: Subject) -> Bool {
+fn is_unnamed_seller(counted: Breakdown, source: Source) -> Bool {
+  source is :seller(_) and not is_named(counted, source)
+}
+
+fn holds_without_each(sources: [Source], all: [Response], subject: Subject) -> Bool {
+  spec sold = all.filter(it => it.source() is :seller(_))
   claim result == every it in sources {
     it is not :seller(_) or is_down(totals_besides(sold, subject, it))
   }
 
-  by_seller = Breakdown(sold, subject)
+  by_seller = Breakdown(all, subject, it => it.source() is :seller(_))
   sources.all(it => it is not :seller(_) or by_seller.without(it).is_clearly_let_down())
 }
 
