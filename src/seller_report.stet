@@ -74,16 +74,20 @@ fn name_of(db: State, id: Str) -> Text {
   db.agents.get(id)?.name else fail calls.not_found("That seller wasn't found.")
 }
 
-fn report_on(name: Text, responses: [Response], id: Str, page: u16) -> SellerReport {
-  noted = responses
-    .filter(it => it.group_id == id and Subject.all.any(subject => it.comparison.has_note(subject)))
-    .reversed()
+fn report_on(name: Text, take responses: List<Response>, id: Str, page: u16) -> SellerReport {
+  has_reviews = responses.any(it => it.group_id == id)
+  subjects = Subject.all.map(subject => sides_of(responses, subject, id))
+
+  // This narrows the list in place, since one seller may have most of the lodge's notes.
+  var noted = responses
+  noted.retain(it => it.group_id == id and Subject.all.any(about => it.comparison.has_note(about)))
+  noted.reverse()
   from = min(Int(page) * trips_per_page, noted.size)
   to = min(from + trips_per_page, noted.size)
   SellerReport {
     name,
-    has_reviews: responses.any(it => it.group_id == id),
-    subjects: Subject.all.map(subject => sides_of(responses, subject, id)),
+    has_reviews,
+    subjects,
     noted: noted[from..to].map(it => NotedTrip {
       trip_id: it.trip_id,
       guest: it.guest,

@@ -98,6 +98,42 @@ test "one person's three trips are one guest's" with scenarios, test_tabs {
   })
 }
 
+test "a seller's notes come 50 trips at a time, and none is skipped" with scenarios, test_tabs {
+  play(() => {
+    (manager, ann) = (signed_in("admin"), joined("ann"))
+    otter = listed(manager, "Otter")
+    for number in 1..=51 {
+      var hopes = rated(3, 3, 3, 3), found = rated(3, 3, 3, 3)
+      if number % 2 == 0 { hopes.boat.note = "{number}" } else { found.rooms.note = "{number}" }
+      travel(manager, ann, otter, hopes, found)
+
+      // Neither of these takes up a place.
+      if number == 25 {
+        travel(manager, ann, :direct, hopes, found)
+        travel(manager, ann, otter, rated(3, 3, 3, 3), rated(3, 3, 3, 3))
+      }
+
+      if number == 50 {
+        full = manager.send(Server.seller_report.read(otter.group_id(), :ever, 0))
+        expect full.noted.size == 50 and not full.has_older_notes
+      }
+    }
+
+    newest = List.filled_by(50, i => Text("“{51 - i}”"))
+    tab = manager.open_tab("/agents/{otter.group_id()}")
+    expect tab.texts(css(".note")) == newest and not tab.is_visible("Newer")
+    tab.click("Older")
+    expect tab.texts(css(".note")) == ["“1”"] and not tab.is_visible("Older")
+    tab.click("Newer")
+    expect tab.texts(css(".note")) == newest
+
+    // Another period starts from its newest notes.
+    tab.click("Older")
+    tab.type("Period", "Last 30 days")
+    expect tab.texts(css(".note")) == newest
+  })
+}
+
 test "every seller has a page and a sheet, which only managers open" with scenarios, test_tabs {
   play(() => {
     (manager, ann, ending) = (signed_in("admin"), joined("ann"), each("", "/sheet"))
