@@ -12,7 +12,7 @@ select { width: auto }
 }
 
 b { font-size: 1.1rem }
-small { color: inherit; font-size: 0.75rem; white-space: nowrap }
+small { color: inherit; font-size: 0.75rem; text-align: center; white-space: normal }
 .chance { font-size: 0.72rem; line-height: 1.15; text-align: center; white-space: normal }
 .level { background: var(--muted) }
 .better { background: color-mix(in oklab, var(--better) 28%, var(--card)) }

@@ -4,7 +4,7 @@ table { display: table; width: 100%; margin: 0; table-layout: fixed; font-varian
 th, td { height: auto; padding: 0.3rem 0.1rem; text-align: center; white-space: normal }
 th:first-child { width: 30%; text-align: start; overflow-wrap: anywhere }
 h2 { margin: 0; font-size: 1.2rem; color: var(--foreground) }
-td :global(.chance) { font-size: 0.72rem }
+td :global(.chance) { display: inline-block }
 .sentence { margin: 0.4rem 0 0 }
 .worse, .far-worse { color: var(--worse) }
 .amber { color: var(--amber-text) }
