@@ -1,5 +1,6 @@
 import test_tabs { BrowserTab, css }
 import server/scenarios { anonymous, wait }
+import ../share/sellers { AgentName, Seller }
 import ./account { joined, signed_in }
 import ./agents
 import ./desk { arrived_on }
@@ -131,6 +132,30 @@ test "a seller's notes come 50 trips at a time, and none is skipped" with scenar
     tab.click("Older")
     tab.type("Period", "Last 30 days")
     expect tab.texts(css(".note")) == newest
+  })
+}
+
+test "the fullest sheet prints on one A4 page, without its buttons" with scenarios, test_tabs {
+  set_time_limit(120s)
+  play(() => {
+    manager = signed_in("admin")
+    widest = listed(manager, AgentName.of("W".repeat(60)) else never)
+
+    // Every gap is amber, so each row also says "possibly chance".
+    for number in 1..=6 {
+      seller = if number <= 3 { copy widest } else { Seller.direct }
+      stay(manager, "ann{number}", seller, rated(4, 4, 4, 4), rated(3, 3, 3, 3))
+    }
+
+    tab = manager.open_tab("/agents/{widest.group_id()}/sheet")
+    expect tab.count(css(".chance")) == 8 and tab.is_visible("Print")
+
+    // This is A4 inside its 15 mm margins, at 96 pixels to the inch.
+    tab.resize(680, 1009)
+    tab.set_printing(true)
+    sheet = tab.bounding_box(css("main"))
+    expect sheet.y + sheet.height <= 1009.0 and not tab.overflows_horizontally(css("html"))
+    expect tab.count(css("nav")) == 0 and not tab.is_visible("Print") and not tab.is_visible("Back")
   })
 }
 
