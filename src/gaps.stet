@@ -138,7 +138,15 @@ fn sellers_in(responses: [Response]) -> List<(Text, Text)> {
 
   var names = Map.of(responses, response => (response.group_id, response.sold_by))
   _ = names.swap_remove(unlisted_id)
+  prove every response in responses {
+    response.group_id == unlisted_id or names.has(response.group_id)
+  }
+
   var sellers = names.map((id, name) => (id, name))
+  prove every id, _ in names {
+    any seller in sellers { seller.0 == id }
+  }
+
   text_order.sort_by(edit sellers, ((_, name)) => name)
   sellers
 }

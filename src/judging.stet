@@ -50,22 +50,41 @@ fn blames_lodge(counted: Breakdown, sources: [Source], all: [Response], subject:
   prove is_doubted == is_spared(all, subject)
   if is_doubted { return false }
 
-  holds_without_named(counted, all, subject) and holds_without_each(sources, all, subject)
+  holds_without_named(counted, sources, all, subject) and holds_without_each(sources, all, subject)
 }
 
 // These two leave out typed names. One may be a misspelling of a seller's, so its guests can't be
 // the second opinion.
-fn holds_without_named(counted: Breakdown, all: [Response], subject: Subject) -> Bool {
-  proved require is_breakdown_of(counted, all, subject)
+fn holds_without_named(
+  counted: Breakdown,
+  sources: [Source],
+  all: [Response],
+  subject: Subject,
+) -> Bool {
+  proved require is_breakdown_of(counted, all, subject) and are_sources_of(sources, all)
   spec sold = all.filter(it => it.source() is :seller(_))
   claim result
     == is_down(totals_of(sold.filter(it => not is_accused(all, subject, it.source())), subject))
 
-  tally_where(all, subject, it => is_unnamed_seller(counted, it.source())).is_clearly_let_down()
+  named = Set.of(sources.filter(it => is_named(counted, it)))
+  prove every it in all {
+    named.has(it.source()) == is_accused(all, subject, it.source())
+  }
+
+  proof filter_same(
+    sold,
+    it => not named.has(it.source()),
+    it => not is_accused(all, subject, it.source()),
+  )
+  proof filter_both(all, it => it.source() is :seller(_), it => not named.has(it.source()))
+  rest = tally_where(all, subject, it => it.source() is :seller(_) and not named.has(it.source()))
+  rest.is_clearly_let_down()
 }
 
-fn is_unnamed_seller(counted: Breakdown, source: Source) -> Bool {
-  source is :seller(_) and not is_named(counted, source)
+proof fn filter_both(trips: [Response], first: fn(Response) -> Bool, second: fn(Response) -> Bool) {
+  claim identical(trips.filter(first).filter(second), trips.filter(it => first(it) and second(it)))
+
+  if trips.size > 0 { filter_both(trips[..trips.size - 1], first, second) }
 }
 
 fn holds_without_each(sources: [Source], all: [Response], subject: Subject) -> Bool {
