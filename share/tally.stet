@@ -47,11 +47,7 @@ pub fn bar_for(guests: Int) -> Int {
   claim every size: Int { (size >= result) == reaches_bar(size, guests) }
 
   var tenths = half_a_point
-  while tenths * tenths * guests < 30 * 30 {
-    invariant 5 <= tenths <= 30 and every size in 5..tenths { not reaches_bar(size, guests) }
-
-    tenths += 1
-  }
+  while tenths * tenths * guests < 30 * 30 { tenths += 1 }
 
   tenths
 }

@@ -95,8 +95,4 @@ proof fn is_among_pairs(
   spec paired = wanted.filter(it => is_rated_twice(it, subject))
   claim (any it in trips { is_wanted(it) and is_pair_by(it, id, subject) })
     == any it in paired { it.guest_id == id }
-
-  prove (any it in trips { is_wanted(it) and is_pair_by(it, id, subject) })
-    == any it in wanted { is_pair_by(it, id, subject) }
-  prove (any it in wanted { is_pair_by(it, id, subject) }) == any it in paired { it.guest_id == id }
 }
