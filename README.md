@@ -15,7 +15,7 @@ NOTES.md has the rules, and the questions that the brief left open.
 Open http://127.0.0.1:8081 and sign in as that admin. To try it as a guest, create an account in a private window. Mail is printed in the terminal. It needs Node 22.15 or later. The server also starts with no settings, but then has no manager.
 
     stet prove              # proves the claims
-    stet test --scripts     # runs the tests, and opens the built page in Chromium
+    stet test --scripts     # runs the tests, which need Chromium, and tries the built server
     stet accept             # records the stored types, after they change
 
 Start reading at src/state.stet, which has the data and its rules, and src/access.stet, which says who sees what. src/gaps.stet adds up the gaps, and src/judging.stet says what they suggest. The page starts in site/src/app.stet.
@@ -44,7 +44,7 @@ The proofs take Stet's store and sign-in on trust, and are about calls that retu
 - One guest's gap is found minus expected, and there's none unless they rated the subject both times. That holds for the side-by-side cards, the remarks and a row of the spreadsheet, whose cells are in the right order. Which remarks are listed, and putting the rows into the file, are only tested.
 - "Work at the lodge", "Likely oversold", "Lives up to it" and "Too few reviews" are each given exactly when their rule is met. Choosing between the other two verdicts is only tested.
 - A person counts once in each figure. A seller is named exactly when three or more of their guests fall short by the bar, and clearly more than everyone else. The lodge is never blamed on one seller's guests alone.
-- A seller's page has their guests' totals and everyone else's. So does the sheet, but a side with fewer than three people is sent empty. Its only text is the seller's name, and its only date is today's. The page's notes are only tested, and that the sheet fits one A4 page isn't tested.
+- A seller's page has their guests' totals and everyone else's. So does the sheet, but a side with fewer than three people is sent empty. Its only text is the seller's name, and its only date is today's. The page's notes, the sentences, and that the sheet fits one A4 page are only tested.
 
 **Reminders**
 - Each try to send one first looks at the trip, and sends nothing if it has gone, if its guest has answered or is disabled, or if they've arrived and haven't been reminded since. A mail that's already on its way to the relay isn't called back, and invitations aren't covered. That a reminder which is still wanted arrives at its guest's address, and replaces an earlier one, is only tested.
@@ -52,6 +52,8 @@ The proofs take Stet's store and sign-in on trust, and are about calls that retu
 ## What's only tested
 
 Everything else, including all of the page: how each screen picks, words and draws its figures. So are the other mail, and that guests are refused the managers' calls. The tests also cover stale screens, lost replies, crashes, and races between two managers, between two reviews, and between a save and the arrival. One plays a scene twice with different sealed expectations, and fails if any reply lets the guest, a manager or a stranger tell which.
+
+test/large_lodge.mjs asks the built server for the gaps, a subject, and a seller's page and sheet, with 20,000 reviews whose notes are all 500 letters long. Each takes about a tenth of a second. A report holds its period's reviews in memory, and a request may use 256 MB, so not many more such reviews would fit in one period.
 
 ## Where the seal stops
 
