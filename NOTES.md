@@ -1,8 +1,8 @@
 # Notes
 
 ## Open questions
-- **Are the lodge's two "without" tests separate?** We took them to be: once without all the named sellers, and once without each seller in turn. So with Otter's 9 guests at −3, Heron's 9 at −1 and nobody else, Otter is named and the lodge is blamed too. The alternative is to leave out the named sellers and one more at the same time, which would only name Otter.
-- **May an agent have several sheets?** Nothing stops it. Each one hides figures from fewer than three people, but an agent who has one from 9 guests and another from 10 can work out roughly what the tenth said. The alternative is sheets for fixed, finished seasons only.
+- **Should the desk be able to change who sold a trip after the guest has arrived?** The ticket "Let the desk say who sold a trip" sets no cut-off, but rule 7 forbids it, and the ticket doesn't lift that rule. So we kept it: after arrival, the desk can only say which listed agent a typed name meant. A wrong agent, or a missing one, that's noticed later stays in the reports. Lifting the rule would mend that, but would let a manager move a bad review from one agent to another after reading it.
+- **May the Agents screen give a typed name to one agent when it already counts for another?** It can, even after arrival, so "otter tours" can be assigned to Heron. We take the desk's doing that to be a move under rule 7, and refuse it there.
 
 ## Rules that must always hold
 A **guest** says what they expect of their own trip, and later what they found. A **manager** keeps the list of agents, marks guests as arrived, and reads the reviews and the gaps. An **admin** is a manager who also gives out roles. A visitor can only join or sign in. A **seller** is a listed agent, or direct bookings.
@@ -17,7 +17,9 @@ A **guest** says what they expect of their own trip, and later what they found. 
 8. A gap comes only from subjects that the same guest rated both times, on the same trip.
 9. Nobody is blamed on a gap smaller than the bar, or on fewer than three people. The lodge is never blamed on one seller's guests alone.
 10. Only managers see the gaps, a seller's page or sheet, or the list of guests, and only they change the list of agents.
-11. A seller's sheet never gives me away: it has no name, note or arrival date, and no figure from fewer than three people. It names no other agent.
+11. A seller's sheet never gives me away: it has no name, note or arrival date, and no figure from fewer than three people. It names no other agent. That's of each sheet by itself, since an agent may have several.
+12. Only a manager changes who sold someone else's trip.
+13. Changing who sold a trip changes nothing else about it, and no other trip.
 
 ## Other rules
 Trips
@@ -37,10 +39,17 @@ Trips
 
 Agents
 - Agents don't sign in. They're names on a list that the managers keep.
-- No two have the same name, ignoring case. One who's no longer offered can't be newly chosen, and stays in the reports.
+- No two have the same name, ignoring case. One who's no longer offered can't be newly chosen by a guest, and stays in the reports.
 - A typed name that's on the list, ignoring case, counts for that agent, even one who's no longer offered. Until a manager assigns it, renaming the agent undoes that.
 - Guests who typed any other name are shown together, until a manager assigns that name to an agent. That can't be undone.
 - Those guests, and any who gave no name, belong to no seller, but count in "everyone" and "everyone else".
+
+Who sold a trip
+- On the Guests screen, a manager can give an upcoming trip to direct bookings or to any listed agent, even one who's no longer offered. They can't type a name or leave it blank. It sends no mail.
+- After arrival, a row only offers that for a typed name that counts for no listed agent, and only with agents to choose from (rule 7).
+- If the trip's seller is no longer the one that the manager began from, nothing is saved, and they're told. They can then save again. Other changes to the trip, or to an agent's name, don't stop them.
+- "Add a guest" has the same choices, and starts at "Not known", which leaves it to the guest.
+- The guest's form has the manager's choice filled in, and they can change it until they arrive. A form that was already open never puts the old seller back unasked.
 
 Gaps
 - A gap is the average of found minus expected, rounded to a tenth. It's judged as it's shown.
@@ -49,7 +58,7 @@ Gaps
 - Three or more guests are **clearly let down** if their gap is below zero by at least their bar. Two sets of three or more **clearly differ** if their gaps are apart by at least the smaller set's bar.
 - It's "Too few reviews" with fewer than three guests.
 - "Likely oversold" names every seller whose guests are clearly let down, and clearly worse off than everyone else together. It says whether each one's guests expected more than others, which takes 0.5.
-- It's "Work at the lodge" if everyone together is clearly let down, and so are the sellers' guests without the named sellers, and without any one seller. That's held back if some seller's or typed name's guests are above −0.5, and clearly better off than everyone else. It can show beside "Likely oversold".
+- It's "Work at the lodge" if everyone together is clearly let down, and so are the sellers' guests without the named sellers, and without any one seller. Those two tests are separate: a seller is left out with the named ones still in. That's held back if some seller's or typed name's guests are above −0.5, and clearly better off than everyone else. It can show beside "Likely oversold".
 - It's "Lives up to it" if everyone together is above −0.5, and no seller's or typed name's guests are clearly let down.
 - Otherwise it's "Mixed" if two sellers each have 20 guests or more, and else "Too early to say why".
 - In the reports, a gap is red only when clearly let down. Any other at −0.5 or worse, among three guests or more, is amber and says "possibly chance". A subject's card lists its amber sellers as worth watching. One trip's side-by-side cards judge nobody, and show any shortfall in red.
@@ -61,6 +70,7 @@ A seller's page and sheet
 - Every seller has both, even one who's no longer offered. They say so if the seller has no reviews in the period. Any other address isn't found.
 - The page has the seller's figures for each subject beside everyone else's, however few guests they're from. One sentence says what they suggest, and how far short the guests must fall to count.
 - The notes from that seller's reviewed trips follow, latest arrival first, 50 trips at a time.
+- An agent may have any number of sheets, for any periods.
 - The sheet prints on one A4 page, without menus. It has the seller's name, the period, the lodge's date today, a line explaining a gap, and the figures and sentences, worded for the agent.
 - On the sheet, a side with fewer than three guests says "Too few reviews to show", with no figure or count. Its sentence doesn't give their bar, which would tell their number.
 

@@ -6,7 +6,9 @@ Guest reviews for a jungle lodge, taken once before the boat trip and once after
 - **Managers** add guests, mark arrivals, send reminders and keep the list of agents. They see the gap for each subject and agent, what it suggests, how it has moved by month, and what guests wrote. Each seller has a page, and a sheet to print for the agent. Managers can download it all as a spreadsheet.
 - **Admins** are managers who also give out roles. Any admin can demote or disable another.
 
-NOTES.md has the rules, and the questions that the brief left open.
+**Take care when giving an agent more than one sheet.** Each hides any figure from fewer than three people, but comparing two can give away one guest's ratings. An agent who has one sheet from 9 guests and another from 10 can work out roughly what the tenth said.
+
+NOTES.md has the rules, and the questions that are still open.
 
 ## Starting it
 
