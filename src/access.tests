@@ -63,6 +63,7 @@ test "nothing tells anyone, even its guest, what an arrived trip's expectations 
 
     id = copy laptop.send(Server.trips.mine())[0].id
     arrive(admin, id)
+    admin.send(Server.desk.change_seller(desk.seen_sale(admin, id), "direct"))
     _ = phone.post_call(Server.plans.revise(id, Edit.of(one, other)))
     bo.send(Server.trips.review(arrived_on(bo, admin, one), rated(3, 3, 3, 3)))
     _ = bo.send(Server.plans.start(plan_for(rated(3, 3, 3, 3), :unlisted("Ibis"))))
@@ -112,6 +113,7 @@ fn set_up_users(name: Str) -> Customer {
   unlisted = plan_for(expected, :unlisted("{name} Travel"))
   _ = user.send(Server.plans.revise(upcoming, Edit.of(plan, unlisted)))
   admin.send(Server.unlisted.assign("{name} Travel", none))
+  admin.send(Server.desk.change_seller(desk.seen_sale(admin, upcoming), agent))
   Customer {
     people: [user],
     staff: [copy admin, copy clerk],  // They may see every user's data.

@@ -2,7 +2,7 @@
 import calls { Edit }
 import unicode
 import server/backend { Staff, Tx }
-import ../share/sellers { AgentName, Seller }
+import ../share/sellers { AgentName, Seller, direct_id }
 import ./access
 import ./state { Agent, State, Trip }
 
@@ -35,6 +35,13 @@ export mutation rename(
 
 export mutation set_offered(manager: Staff, edit db: State, id: Text, is_offered: Bool) {
   db.agents.put(id, Agent { ..access.agent(db, manager, id), is_offered })
+}
+
+// The seller that a manager chose, who needn't still be offered. `id` is an agent's, or `direct_id`.
+pub fn chosen_seller(db: State, manager: Staff, id: Str) -> Seller {
+  if id == direct_id { return :direct }
+  _ = access.agent(db, manager, id)
+  :agent(id)
 }
 
 // A guest has to type the name of an agent who's no longer offered, or who was only listed later.

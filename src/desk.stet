@@ -1,4 +1,4 @@
-// The front desk, where managers see who's coming and mark who has arrived.
+// The front desk, where managers see who's coming, mark who has arrived and say who sold a trip.
 import calls { Seen }
 import fields
 import text_search
@@ -8,6 +8,7 @@ import extra/text_order
 import server/backend { Now, Staff, Tx, User }
 import ../share/answers { Comparison }
 import ../share/lodge_time { lodge_date }
+import ../share/sellers { Seller }
 import ../share/stages { Stage }
 import ./access
 import ./account
@@ -17,7 +18,13 @@ import ./state { database, State, Trip }
 // A trip as a manager saw it when they chose to mark or remove it.
 pub data Booking { key id: Text, name: Text, arrives_on: time.Date, has_expectations: Bool }
 
-pub data DeskRow { booking: Booking, email: Text, sold_by: Text, mailed_on: time.Date? }
+pub data DeskRow {
+  booking: Booking,
+  email: Text,
+  seller: Seller?,
+  sold_by: Text,
+  mailed_on: time.Date?,
+}
 
 pub DeskRow is fields.Fields
 
@@ -38,6 +45,7 @@ export query list(manager: Staff, now: Now, stage: Stage, query: Query) -> Regis
   var rows = access.trips_at(db, manager, stage).map(((id, trip)) => DeskRow {
     booking: booking(db, id, trip),
     email: database.members().get(trip.guest_id)?.name else "",
+    seller: trip.seller,
     sold_by: agents.sold_by(db, trip),
     mailed_on: trip.mailed_on,
   })
@@ -107,6 +115,34 @@ fn upcoming_as_seen(db: State, manager: Staff, seen: Seen<Booking>) -> Trip {
 
   seen.check_unchanged(current)
   trip
+}
+
+// A trip's seller, as a manager saw it when they began to choose another.
+pub data Sale { key id: Text, seller: Seller? }
+
+// `seller_id` is an agent's, or `direct_id`.
+export mutation change_seller(manager: Staff, edit db: State, seen: Seen<Sale>, seller_id: Text) {
+  id = seen.value.id
+  trip = access.any_trip(db, manager, id)
+  seen.check_unchanged(
+    Sale { id, seller: trip.seller },
+    message: "Someone else has changed who sold this trip, so your choice wasn't saved.",
+  )
+
+  seller = agents.chosen_seller(db, manager, seller_id)
+  if not may_give_to(db, trip, seller) {
+    fail calls.invalid("That guest has arrived, so their trip can't be moved to another seller.")
+  }
+
+  db.trips.put(id, Trip { ..trip, seller })
+}
+
+// After arrival, a manager may only say which agent was meant by a name that isn't on the list.
+fn may_give_to(db: State, trip: Trip, seller: Seller) -> Bool {
+  current = agents.seller_of(db, trip)
+  trip.stage is :upcoming
+    or current == seller
+    or (current is some(:unlisted(_)) and seller is :agent(_))
 }
 
 fn booking(db: State, id: Str, trip: Trip) -> Booking {

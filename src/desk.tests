@@ -18,6 +18,15 @@ pub fn seen_booking(manager: TestClient, id: Str) -> Seen<Booking> {
   Seen.of(row.booking)
 }
 
+pub fn row_of(manager: TestClient, id: Str) -> DeskRow {
+  rows = Stage.all.flat_map(stage => rows_at(manager, stage))
+  rows.first_where(it => it.booking.id == id) else panic("no such trip")
+}
+
+pub fn seen_sale(manager: TestClient, id: Str) -> Seen<Sale> {
+  Seen.of(Sale { id, seller: row_of(manager, id).seller })
+}
+
 pub fn arrive(manager: TestClient, id: Str) {
   manager.send(Server.desk.mark_arrived(seen_booking(manager, id)))
 }

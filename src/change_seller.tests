@@ -1,0 +1,163 @@
+// The desk's "Change who sold it".
+import calls { Edit }
+import tasks
+import server/scenarios { TestClient, anonymous, kill, start }
+import ../share/sellers { Seller }
+import ./account { joined, signed_in }
+import ./agents
+import ./desk { arrive, arrived_on, row_of, seen_booking, seen_sale }
+import ./main { play }
+import ./outreach
+import ./people { invited }
+import ./plans { Plan, march, plan_for, rated }
+import ./report { listed }
+import ./trips
+
+// Otter and Heron are offered to guests, and Tapir no longer is.
+pub data Lodge { manager: TestClient, otter: Seller, heron: Seller, tapir: Seller }
+
+pub fn open_lodge() -> Lodge {
+  manager = signed_in("admin")
+  (otter, heron) = (listed(manager, "Otter Tours"), listed(manager, "Heron Travel"))
+  tapir = listed(manager, "Tapir Trips")
+  manager.send(Server.agents.set_offered(tapir.group_id(), false))
+  Lodge { manager, otter, heron, tapir }
+}
+
+// Returns the trip's id.
+fn book(guest: TestClient, seller: Seller) -> Text {
+  guest.send(Server.plans.start(plan_for(rated(3, 3, 3, 3), seller)))
+}
+
+fn give(manager: TestClient, id: Str, seller: Seller) {
+  manager.send(Server.desk.change_seller(seen_sale(manager, id), seller.group_id()))
+}
+
+test "an upcoming trip goes to any listed agent, or to direct bookings, and stays there"
+    with scenarios {
+  play(() => {
+    Lodge { manager, heron, tapir, .. } = open_lodge()
+    manager.send(Server.outreach.add_guest("Ann", "ann@example.com", march(9)))
+    before = copy desk.rows_at(manager, :upcoming)[0]
+    for (seller, sold_by) in [
+      (heron, "Heron Travel"),
+      (Seller.direct, "Direct bookings"),
+      (tapir, "Tapir Trips"),
+    ] {
+      give(manager, before.booking.id, seller)
+      kill()
+      start([])
+      expect row_of(manager, before.booking.id) == desk.DeskRow { ..before, seller, sold_by }
+    }
+  })
+}
+
+test "a guest, a visitor, an unknown agent, a typed name and a removed trip are refused"
+    with scenarios {
+  play(() => {
+    (Lodge { manager, otter, .. }, hal) = (open_lodge(), joined("hal"))
+    id = book(hal, otter)
+    (before, seen) = (row_of(manager, id), seen_sale(manager, id))
+    changing = Server.desk.change_seller(seen, "direct")
+    for guest in [hal, joined("bo")] {
+      expect guest.send(changing) fails e and e.kind is :forbidden
+    }
+
+    expect anonymous().send(changing) fails e and e.kind is :signed_out
+    for choice in ["made-up", "Heron Travel", "unlisted", ""] {
+      expect manager.send(Server.desk.change_seller(seen, choice)) fails e
+        and e.message == "That agent isn't on the list."
+    }
+
+    expect row_of(manager, id) == before
+    manager.send(Server.desk.remove(seen_booking(manager, id)))
+    expect manager.send(changing) fails e and e.message == "That trip has been removed."
+    expect desk.rows_at(manager, :upcoming).is_empty()
+  })
+}
+
+const has_arrived = "That guest has arrived, so their trip can't be moved to another seller."
+
+test "after arrival, a trip isn't moved, but a name that isn't listed can be given its agent"
+    with scenarios {
+  play(() => {
+    (Lodge { manager, otter, heron, tapir }, ann) = (open_lodge(), joined("ann"))
+    is_reviewed = each(false, true)
+    for (from, to, is_allowed) in [
+      (otter, heron, false),
+      (otter, Seller.direct, false),
+      (Seller.direct, otter, false),
+      (Seller.unlisted("Oter Tours"), Seller.direct, false),
+      (Seller.unlisted("otter tours"), heron, false),  // This already counts for Otter.
+      (Seller.unlisted("otter tours"), otter, true),
+      (Seller.unlisted("Oter Tours"), tapir, true),
+      (otter, otter, true),
+    ] {
+      id = arrived_on(ann, manager, plan_for(rated(3, 3, 3, 3), from))
+      if is_reviewed { ann.send(Server.trips.review(id, rated(1, 1, 1, 1))) }
+      if is_allowed {
+        give(manager, id, to)
+      } else {
+        expect give(manager, id, to) fails e and e.message == has_arrived
+      }
+
+      expect row_of(manager, id).seller == if is_allowed { to } else { from }
+    }
+
+    manager.send(Server.outreach.add_guest("Bo", "bo@example.com", march(9)))
+    unsold = copy desk.rows_at(manager, :upcoming)[0].booking.id
+    arrive(manager, unsold)
+    expect give(manager, unsold, otter) fails e and e.message == has_arrived
+  })
+}
+
+test "a new date, or an agent's new name, doesn't stop a manager's choice" with scenarios {
+  play(() => {
+    (Lodge { manager, otter, heron, .. }, ann) = (open_lodge(), joined("ann"))
+    plan = plan_for(rated(3, 3, 3, 3), otter)
+    id = ann.send(Server.plans.start(plan))
+    seen = seen_sale(manager, id)
+    later = plan_for(rated(5, 5, 5, 5), otter, day: 20)
+    _ = ann.send(Server.plans.revise(id, Edit.of(plan, later)))
+    _ = manager.send(Server.agents.rename(otter.group_id(), Edit.of("Otter Tours", "Otters")))
+    manager.send(Server.desk.change_seller(seen, heron.group_id()))
+    expect plans.own_plan(ann) == Plan { ..later, seller: heron }
+  })
+}
+
+test "when two managers and the guest choose at once, just one of their choices is saved"
+    with scenarios {
+  play(() => {
+    Lodge { manager, otter, heron, tapir } = open_lodge()
+    (hal, (mia, _), plan) =
+      (joined("hal"), invited("mia", :manager), plan_for(rated(3, 3, 3, 3), otter))
+    id = hal.send(Server.plans.start(plan))
+    seen = seen_sale(manager, id)
+    racing = [
+      manager.new_call(Server.desk.change_seller(seen, heron.group_id())),
+      mia.new_call(Server.desk.change_seller(seen, tapir.group_id())),
+      hal.new_call(Server.plans.revise(id, Edit.of(plan, Plan { ..plan, seller: :direct }))),
+    ]
+
+    replies = simulate(only: [], () => tasks.map(racing, call => call.send()))
+    expect replies.count(reply => reply.body.contains("changed_elsewhere")) == 2
+    winner = replies.find_where(reply => reply.status() == 200) else panic("none was saved")
+    expect row_of(manager, id).seller == [heron, tapir, Seller.direct][winner]
+  })
+}
+
+test "when a change races the arrival, the trip moves only if the manager was told so"
+    with scenarios {
+  play(() => {
+    (Lodge { manager, otter, heron, .. }, (mia, _)) = (open_lodge(), invited("mia", :manager))
+    id = book(joined("hal"), otter)
+    racing = [
+      manager.new_call(Server.desk.change_seller(seen_sale(manager, id), heron.group_id())),
+      mia.new_call(Server.desk.mark_arrived(seen_booking(mia, id))),
+    ]
+
+    statuses = simulate(only: [], () => tasks.map(racing, call => call.send().status()))
+    expect statuses[0] is 200 | 400 and statuses[1] == 200
+    expect row_of(manager, id).seller == if statuses[0] == 200 { heron } else { otter }
+  })
+}
