@@ -37,7 +37,8 @@ export mutation set_offered(manager: Staff, edit db: State, id: Text, is_offered
   db.agents.put(id, Agent { ..access.agent(db, manager, id), is_offered })
 }
 
-// The seller that a manager chose, who needn't still be offered. `id` is an agent's, or `direct_id`.
+// The seller that a manager chose, who needn't still be offered. `id` is an agent's, or
+// `direct_id`.
 pub fn chosen_seller(db: State, manager: Staff, id: Str) -> Seller {
   if id == direct_id { return :direct }
   _ = access.agent(db, manager, id)

@@ -1,8 +1,10 @@
 // The desk's "Change who sold it".
 import calls { Edit }
 import tasks
-import server/scenarios { TestClient, anonymous, kill, start }
+import test_tabs { BrowserTab, css }
+import server/scenarios { TestClient, anonymous, becomes_true, checkpoint, kill, start, wait }
 import ../share/sellers { Seller }
+import ../share/stages { Stage }
 import ./account { joined, signed_in }
 import ./agents
 import ./desk { arrive, arrived_on, row_of, seen_booking, seen_sale }
@@ -159,5 +161,138 @@ test "when a change races the arrival, the trip moves only if the manager was to
     statuses = simulate(only: [], () => tasks.map(racing, call => call.send().status()))
     expect statuses[0] is 200 | 400 and statuses[1] == 200
     expect row_of(manager, id).seller == if statuses[0] == 200 { heron } else { otter }
+  })
+}
+
+// ## On the Guests screen
+
+fn start_choosing(office: BrowserTab, guest: Str) {
+  office.click("More for {guest}")
+  office.click("Change who sold it")
+}
+
+fn save_choice(office: BrowserTab, seller: Str) {
+  office.type(css("dialog select"), seller)
+  office.click("Save")
+}
+
+test "the desk moves Ann's trip, and nothing else changes but whom it counts for"
+    with scenarios, test_tabs {
+  play(() => {
+    (Lodge { manager, otter, heron, .. }, ann) = (open_lodge(), joined("ann"))
+    var expected = rated(0, 0, 5, 0)
+    expected.food.note = "Piranha"
+    id = ann.send(Server.plans.start(plan_for(expected, otter)))
+    (office, since) = (manager.open_tab("/guests"), checkpoint())
+    start_choosing(office, "ann")
+    expect office.has_text(css("dialog"), "It now says Otter Tours.")
+    expect office.texts(css("dialog option"))
+      == ["Choose a seller", "Direct bookings", "Heron Travel", "Otter Tours", "Tapir Trips"]
+    office.click("Save")
+    expect office.count(css(".field-error")) == 1 and row_of(manager, id).seller == otter
+
+    save_choice(office, "Heron Travel")
+    expect office.texts(css(".sold-by")) == ["Heron Travel"] and office.count(css("dialog")) == 0
+    expect ann.open_tab("/").value("Your agent") == heron.group_id()
+    expect plans.own_plan(ann) == plan_for(expected, heron)
+    wait(30s)
+    expect since.outgoing_calls("MAIL ann@example.com").is_empty()
+
+    arrive(manager, id)
+    ann.send(Server.trips.review(id, rated(0, 0, 3, 0)))
+    office.visit("/gaps")
+    expect office.texts(css("td strong")) == ["Heron Travel"]
+    office.visit("/agents/{heron.group_id()}")
+    expect office.texts(css("[data-subject=food] td"))[..4] == ["5.0", "3.0", "−2.0", "1"]
+    expect manager.get("/reviews.csv").body
+      .contains(`"ann","2027-03-01","Heron Travel","Food","5","3","-2","Piranha",""`)
+    office.visit("/agents/{otter.group_id()}")
+    expect office.has_text(css("main"), "no reviews")
+  })
+}
+
+test "changing one typed name leaves the other trips that have it" with scenarios, test_tabs {
+  play(() => {
+    Lodge { manager, .. } = open_lodge()
+    _ = book(joined("bo"), :unlisted("Oter Tours"))
+    cys = book(joined("cy"), :unlisted("Oter Tours"))
+    (office, before) = (manager.open_tab("/guests"), row_of(manager, cys))
+    start_choosing(office, "bo")
+    save_choice(office, "Direct bookings")
+    expect office.texts(css(".sold-by")) == ["Direct bookings", "Oter Tours (not listed)"]
+    expect row_of(manager, cys) == before
+    office.click("Agents")
+    expect office.texts(css(".typed-name")) == ["“Oter Tours”"] and office.is_visible("1 trip")
+  })
+}
+
+test "a manager who's overtaken while choosing is told, whether or not their page has heard"
+    with scenarios, test_tabs {
+  play(() => {
+    (Lodge { manager, otter, heron, .. }, (mia, _)) = (open_lodge(), invited("mia", :manager))
+    id = book(joined("hal"), otter)
+
+    // With the search, the change takes Hal's row off the table.
+    (address, has_heard) = (each("/guests", "/guests?search=otter"), each(false, true))
+    office = mia.open_tab(address)
+    start_choosing(office, "hal")
+    if has_heard {
+      give(manager, id, heron)
+      wait(15s)
+      save_choice(office, "Direct bookings")
+    } else {
+      office.set_network(:late_request(5s))
+      save_choice(office, "Direct bookings")
+      give(manager, id, heron)
+      office.set_network(:ok)
+      wait(15s)
+    }
+
+    expect office.has_text(css("dialog .form-error"), "changed")
+    expect row_of(manager, id).seller == heron
+
+    if address == "/guests" {
+      expect office.has_text(css("dialog"), "It now says Heron Travel.")
+      office.click("Save")
+      expect office.texts(css(".sold-by")) == ["Direct bookings"]
+    }
+  })
+}
+
+test "a manager is told if the guest arrives or cancels while they're choosing"
+    with scenarios, test_tabs {
+  play(() => {
+    (Lodge { manager, otter, .. }, hal) = (open_lodge(), joined("hal"))
+    (id, office, does_come) = (book(hal, otter), manager.open_tab("/guests"), each(false, true))
+    start_choosing(office, "hal")
+    if does_come { arrive(manager, id) } else { hal.send(Server.plans.cancel(id)) }
+    wait(15s)
+    save_choice(office, "Heron Travel")
+    expect office.is_visible(if does_come { has_arrived } else { "That trip has been removed." })
+  })
+}
+
+test "after arrival, only a name that isn't listed offers a change, and only to an agent"
+    with scenarios, test_tabs {
+  play(() => {
+    (Lodge { manager, otter, .. }, stage) = (open_lodge(), each(Stage.arrived, Stage.reviewed))
+    for (name, seller) in [
+      ("ann", otter),
+      ("bo", Seller.unlisted("Oter Tours")),
+      ("cy", Seller.unlisted("otter tours")),
+    ] {
+      guest = joined(name)
+      id = arrived_on(guest, manager, plan_for(rated(3, 3, 3, 3), seller))
+      if stage is :reviewed { guest.send(Server.trips.review(id, rated(1, 1, 1, 1))) }
+    }
+
+    office = manager.open_tab("/guests?stage={stage.name}")
+    expect not office.is_visible("More for ann") and not office.is_visible("More for cy")
+    start_choosing(office, "bo")
+    expect office.texts(css("dialog option"))
+      == ["Choose a seller", "Heron Travel", "Otter Tours", "Tapir Trips"]
+    save_choice(office, "Tapir Trips")
+    expect office.texts(css(".sold-by")) == ["Otter Tours", "Tapir Trips", "Otter Tours"]
+    expect not office.is_visible("More for bo")
   })
 }

@@ -23,6 +23,7 @@ pub data DeskRow {
   email: Text,
   seller: Seller?,
   sold_by: Text,
+  may_change_seller: Bool,
   mailed_on: time.Date?,
 }
 
@@ -47,6 +48,7 @@ export query list(manager: Staff, now: Now, stage: Stage, query: Query) -> Regis
     email: database.members().get(trip.guest_id)?.name else "",
     seller: trip.seller,
     sold_by: agents.sold_by(db, trip),
+    may_change_seller: stage is :upcoming or agents.seller_of(db, trip) is some(:unlisted(_)),
     mailed_on: trip.mailed_on,
   })
 

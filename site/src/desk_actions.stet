@@ -10,14 +10,14 @@ import ../../share/stages { Stage }
 import ../../src/desk { Booking, DeskRow }
 import ../../src/outreach
 
-pub view Actions(row: DeskRow, stage: Stage, today: time.Date) {
+pub view Actions(row: DeskRow, stage: Stage, today: time.Date, on.change_seller) {
   booking = row.booking
 
   <div class="row row-actions">
     match stage {
       :upcoming => {
         if not booking.has_expectations { <Remind row={row} today={today}/> }
-        <UpcomingActions booking={booking} today={today}/>
+        <UpcomingActions booking={booking} today={today} on.change_seller={on.change_seller()}/>
       }
       :arrived => <Remind row={row} today={today}/>
       :reviewed => <a
@@ -28,7 +28,18 @@ pub view Actions(row: DeskRow, stage: Stage, today: time.Date) {
         "Read review"
       </a>
     }
+    if stage is not :upcoming and row.may_change_seller {
+      <MoreMenu name={booking.name} on.change_seller={on.change_seller()}/>
+    }
   </div>
+}
+
+view MoreMenu(name: Str, on.change_seller, children: view()) {
+  <menus.Menu class="ghost icon small" aria-label="More for {name}">
+    view label() { <Icon name={icons.ellipsis}/> }
+    <menus.MenuItem on.click={on.change_seller()}>"Change who sold it"</menus.MenuItem>
+    children()
+  </menus.Menu>
 }
 
 view Remind(row: DeskRow, today: time.Date) {
@@ -46,7 +57,7 @@ view Remind(row: DeskRow, today: time.Date) {
   }
 }
 
-view UpcomingActions(booking: Booking, today: time.Date) {
+view UpcomingActions(booking: Booking, today: time.Date, on.change_seller) {
   live decision = calls.deciding_on(booking)
 
   fn mark_arrived() {
@@ -71,10 +82,9 @@ view UpcomingActions(booking: Booking, today: time.Date) {
   <button class="small" aria-label="Mark {booking.name} as arrived" on.click={await mark_arrived()}>
     "Mark as arrived"
   </button>
-  <menus.Menu class="ghost icon small" aria-label="More for {booking.name}">
-    view label() { <Icon name={icons.ellipsis}/> }
+  <MoreMenu name={booking.name} on.change_seller={on.change_seller()}>
     <menus.MenuItem on.click={await remove()}>"Remove trip"</menus.MenuItem>
-  </menus.Menu>
+  </MoreMenu>
 }
 
 // An arrival can't be undone, so this mentions whatever suggests a slip.

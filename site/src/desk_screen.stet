@@ -4,8 +4,10 @@ import time
 import extra/data_table { DataTable, Query }
 import widgets/tabs
 import ../../share/stages { Stage }
+import ../../src/agents
 import ../../src/desk { Counts, DeskRow }
 import ./add_guest { AddGuestDialog }
+import ./change_seller { ChangeSellerDialog }
 import ./desk_actions { Actions }
 import ./layout { Shell }
 
@@ -36,6 +38,7 @@ view DeskScreen(
   edit page: Int = 1,
   edit page_size: Int = 25,
 ) at "/guests" in Shell {
+  live listed = await Server.agents.list()
   live counts = await Server.desk.counts()
   live register = await Server.desk.list(@stage, Query {
     search: @search,
@@ -45,6 +48,9 @@ view DeskScreen(
   })
 
   var is_adding = false
+
+  // This is kept here, since someone else's change can take its row off the table meanwhile.
+  var changing: DeskRow? = none
   live query = Query { search: @search, sort: @sort, page: @page, page_size: @page_size }
   live columns = [
     data_table.column("name", "Guest"),
@@ -72,11 +78,21 @@ view DeskScreen(
   <header>
     <hgroup>
       <h1>"Guests"</h1>
-      <p>"Marking a guest as arrived locks their expectations, and opens their review."</p>
+      <p>
+        "Marking a guest as arrived locks their expectations and who sold the trip, and opens their review."
+      </p>
     </hgroup>
     <button class="primary" on.click={@is_adding = true}>"Add a guest"</button>
   </header>
   if @is_adding { <AddGuestDialog on.close={@is_adding = false}/> }
+  if @changing is some(opened) {
+    <ChangeSellerDialog
+      row={@register.page.rows.first_where(it => it.booking.id == opened.booking.id) else opened}
+      stage={@register.stage}
+      agents={@listed}
+      on.close={@changing = none}
+    />
+  }
   <tabs.Tabs
     id="stages"
     aria-label="Stages"
@@ -89,13 +105,19 @@ view DeskScreen(
   <tabs.Panel id="stages">
     <DataTable table={@table} label="Guests" empty={empty_message(@register.stage)}>
       view cell(row, field) {
-        <Cell row={row} field={field} stage={@register.stage} today={@register.today}/>
+        <Cell
+          row={row}
+          field={field}
+          stage={@register.stage}
+          today={@register.today}
+          on.change_seller={@changing = row}
+        />
       }
     </DataTable>
   </tabs.Panel>
 }
 
-view Cell(row: DeskRow, field: Str, stage: Stage, today: time.Date) {
+view Cell(row: DeskRow, field: Str, stage: Stage, today: time.Date, on.change_seller) {
   live booking = row.booking
 
   match field {
@@ -110,7 +132,7 @@ view Cell(row: DeskRow, field: Str, stage: Stage, today: time.Date) {
         <small>"Emailed {locale.relative_date(day, today)}"</small>
       }
     </div>
-    else => <Actions row={row} stage={stage} today={today}/>
+    else => <Actions row={row} stage={stage} today={today} on.change_seller={on.change_seller()}/>
   }
 }
 
