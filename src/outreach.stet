@@ -11,28 +11,32 @@ import ../share/lodge_time { lodge_date }
 import ./access
 import ./account { UserName }
 import ./account_mail
+import ./agents
 import ./plans
 import ./reminder_mail
 import ./roles { Role }
 import ./state { database, State, Trip }
 
 // Adds a trip for this address, and an account if it has none, and asks for their expectations.
+// `seller_id` is an agent's, or `direct_id`, or none if that isn't known.
 export mutation add_guest(
   _: Staff,
   name: UserName,
   email: Text,
   arrives_on: time.Date,
+  seller_id: Text? = none,
 ) -> After<NewGuest, ()> {
   account_mail.check_can_send()
-  After(NewGuest { name, email, arrives_on })
+  After(NewGuest { name, email, arrives_on, seller_id })
 }
 
-data NewGuest { name: UserName, email: Text, arrives_on: time.Date }
+data NewGuest { name: UserName, email: Text, arrives_on: time.Date, seller_id: Text? }
 
 NewGuest is backend.Change {
   fn save(self, manager: Staff, edit db: State, edit tx: Tx) {
     today = lodge_date(tx.now)
     plans.check_arrival_date(@arrives_on, today)
+    seller = @seller_id.map(chosen => agents.chosen_seller(db, manager, chosen))
     id = tx.new_id()
     guest_id = if tx.members.by_name(@email) is some(member) {
       check_can_add_trip(db, member)
@@ -44,7 +48,7 @@ NewGuest is backend.Change {
       copy invited.id
     }
 
-    db.trips.insert(id, Trip { guest_id, arrives_on: @arrives_on, mailed_on: today })
+    db.trips.insert(id, Trip { guest_id, arrives_on: @arrives_on, seller, mailed_on: today })
   }
 }
 

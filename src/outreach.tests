@@ -1,6 +1,7 @@
 import test_tabs { css }
 import server/scenarios { Checkpoint, anonymous, checkpoint, last_as_reply, wait }
 import ./account { joined, mailed_code, signed_in }
+import ./change_seller { Lodge, open_lodge }
 import ./desk { arrive, arrived_on, rows_at }
 import ./main { play }
 import ./people { id_of }
@@ -37,6 +38,56 @@ test "a manager adds a guest, who follows the mail and gives their expectations"
     }
 
     expect own_plan(signed_in("ann")) == plan_for(rated(0, 0, 2, 0), day: 9)
+  })
+}
+
+test "a guest who's added with a seller finds it chosen, and one without has to say"
+    with scenarios, test_tabs {
+  play(() => {
+    Lodge { manager, tapir, .. } = open_lodge()
+    (office, since) = (manager.open_tab("/guests"), checkpoint())
+    for name in ["di", "ed"] {
+      office.click("Add a guest")
+      expect office.texts(css("dialog option"))
+        == ["Not known", "Direct bookings", "Heron Travel", "Otter Tours", "Tapir Trips"]
+      office.type("Name", name)
+      office.type("Email", "{name}@example.com")
+      office.type("Arrives on", "2027-03-09")
+      if name == "di" { office.type(css("dialog select"), "Tapir Trips") }
+      office.click("Add and send email")
+      anonymous().send(Server.reset.set_password(mailed_code(name, since), "a-password"))
+    }
+
+    expect rows_at(manager, :upcoming).map(row => row.sold_by) == ["Tapir Trips", ""]
+    expect office.texts(css("td .status")) == ["Not yet", "Not yet"]
+    expect office.has_text(css("tr", showing: "di@example.com"), "Tapir Trips")
+
+    (di, ed) = (signed_in("di"), signed_in("ed"))
+    (dis_tab, eds_tab) = (di.open_tab("/"), ed.open_tab("/"))
+    expect dis_tab.value("Your agent") == tapir.group_id()
+    for tab in [copy dis_tab, copy eds_tab] {
+      tab.click("Food: 2, Fair")
+      tab.click("Save my expectations")
+    }
+
+    expect own_plan(di) == plan_for(rated(0, 0, 2, 0), tapir)
+    expect eds_tab.texts(css(".field-error")) == ["Say who sold you the trip."]
+  })
+}
+
+test "a guest is added with direct bookings, but not with an agent who isn't listed"
+    with scenarios {
+  play(() => {
+    (manager, since) = (signed_in("admin"), checkpoint())
+    for choice in ["made-up", "unlisted", ""] {
+      expect manager.send(
+        Server.outreach.add_guest("Ann", "ann@example.com", march(9), choice)
+      ) fails e and e.message == "That agent isn't on the list."
+    }
+
+    expect mail_to_ann(since).0 == 0
+    manager.send(Server.outreach.add_guest("Ann", "ann@example.com", march(9), "direct"))
+    expect rows_at(manager, :upcoming).map(row => row.sold_by) == ["Direct bookings"]
   })
 }
 

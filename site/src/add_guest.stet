@@ -1,10 +1,12 @@
 // The dialog in which a manager adds a guest from a booking.
 import widgets/dialog
 import widgets/toasts
+import ../../src/agents { ListedAgent }
 import ../../src/outreach
+import ./change_seller { SellerOptions }
 import ./layout { Field }
 
-pub view AddGuestDialog(on.close) {
+pub view AddGuestDialog(agents: List<ListedAgent>, on.close) {
   <dialog.Dialog aria-label="Add a guest" on.close={on.close()}>
     <h2>"Add a guest"</h2>
     <form
@@ -20,6 +22,13 @@ pub view AddGuestDialog(on.close) {
       <Field label="Name" name="name" required autocomplete="off" autofocus/>
       <Field label="Email" name="email" type="email" required autocomplete="off"/>
       <Field label="Arrives on" name="arrives_on" type="date" required/>
+      <label>
+        "Sold by"
+        <select name="seller_id">
+          <option value="">"Not known"</option>
+          <SellerOptions agents={agents}/>
+        </select>
+      </label>
       <footer>
         <button class="primary">"Add and send email"</button>
         <button type="button" on.click={on.close()}>"Cancel"</button>

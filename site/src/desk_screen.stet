@@ -84,7 +84,9 @@ view DeskScreen(
     </hgroup>
     <button class="primary" on.click={@is_adding = true}>"Add a guest"</button>
   </header>
-  if @is_adding { <AddGuestDialog on.close={@is_adding = false}/> }
+  if @is_adding {
+    <AddGuestDialog agents={@listed} on.close={@is_adding = false}/>
+  }
   if @changing is some(opened) {
     <ChangeSellerDialog
       row={@register.page.rows.first_where(it => it.booking.id == opened.booking.id) else opened}
