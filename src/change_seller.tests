@@ -296,3 +296,80 @@ test "after arrival, only a name that isn't listed offers a change, and only to 
     expect not office.is_visible("More for bo")
   })
 }
+
+// ## On the guest's form
+
+test "a guest can change the manager's choice" with scenarios, test_tabs {
+  play(() => {
+    (Lodge { manager, otter, heron, .. }, flo) = (open_lodge(), joined("flo"))
+    give(manager, book(flo, otter), heron)
+    tab = flo.open_tab("/")
+    tab.click("I booked with the lodge")
+    tab.click("Save my expectations")
+    expect manager.open_tab("/guests").texts(css(".sold-by")) == ["Direct bookings"]
+  })
+}
+
+// When the manager's change reaches a guest whose form is open.
+type Timing = before_rating | after_rating | while_saving
+
+test "a form that was already open doesn't put the old seller back, or lose a rating"
+    with scenarios, test_tabs {
+  play(() => {
+    (Lodge { manager, otter, heron, tapir }, gus) = (open_lodge(), joined("gus"))
+    (from, to) = each(
+      (copy otter, copy heron),
+      (copy otter, copy tapir),
+      (copy otter, Seller.direct),
+      (Seller.unlisted("Oter Tours"), copy heron),
+    )
+
+    (id, timing) = (book(gus, from), each(Timing.all))
+    tab = gus.open_tab("/")
+    if timing is :before_rating {
+      give(manager, id, to)
+      wait(15s)
+    }
+
+    tab.click("Food: 5, Superb")
+    if timing is :after_rating {
+      give(manager, id, to)
+      wait(15s)
+    }
+
+    if timing is :while_saving { tab.set_network(:late_request(5s)) }
+    tab.click("Save my expectations")
+    if timing is :while_saving {
+      give(manager, id, to)
+      tab.set_network(:ok)
+      wait(15s)
+    }
+
+    if timing is not :before_rating {
+      expect plans.own_plan(gus) == plan_for(rated(3, 3, 3, 3), to)
+      expect tab.has_text(css("main form"), "changed") and tab.is_checked("Food: 5, Superb")
+      tab.click("Save my expectations")
+    }
+
+    expect plans.own_plan(gus) == plan_for(rated(3, 3, 5, 3), to)
+  })
+}
+
+test "a guest who was choosing another seller too is asked before theirs is saved"
+    with scenarios, test_tabs {
+  play(() => {
+    (Lodge { manager, otter, heron, .. }, gus) = (open_lodge(), joined("gus"))
+    (id, tab) = (book(gus, otter), gus.open_tab("/"))
+    tab.click("I booked with the lodge")
+    give(manager, id, heron)
+    wait(15s)
+    tab.click("Save my expectations")
+    expect row_of(manager, id).seller == heron
+    expect tab.has_text(css("main form"), "This changed while you were editing.")
+
+    keeps_own = each(false, true)
+    tab.click(if keeps_own { "Keep mine" } else { "Use theirs" })
+    tab.click("Save my expectations")
+    expect row_of(manager, id).seller == if keeps_own { Seller.direct } else { heron }
+  })
+}
