@@ -3,7 +3,7 @@
 Guest reviews for a jungle lodge, taken once before the boat trip and once after, to tell poor service from misleading promises.
 
 - **Guests** rate what they expect of the boat ride, rooms, food and wildlife, and say who sold them the trip. Those answers are sealed when they arrive. After their review, they see the two side by side.
-- **Managers** add guests, mark arrivals, send reminders and keep the list of agents. They see the gap for each subject and agent, what it suggests, how it has moved by month, and what guests wrote. Each seller has a page, and a sheet to print for the agent. Managers can download it all as a spreadsheet.
+- **Managers** add guests, correct who sold a trip, mark arrivals, send reminders and keep the list of agents. They see the gap for each subject and agent, what it suggests, how it has moved by month, and what guests wrote. Each seller has a page, and a sheet to print for the agent. Managers can download it all as a spreadsheet.
 - **Admins** are managers who also give out roles. Any admin can demote or disable another.
 
 **Take care when giving an agent more than one sheet.** Each hides any figure from fewer than three people, but comparing two can give away one guest's ratings. An agent who has one sheet from 9 guests and another from 10 can work out roughly what the tenth said.
@@ -30,6 +30,7 @@ The proofs take Stet's store and sign-in on trust, and are about calls that retu
 - Only a manager marks a guest as arrived, and that's never undone.
 - After arrival, expectations never change, and the trip can't be removed or given another date or agent. A manager can only say which agent a typed name meant.
 - Only a trip's guest writes its expectations and its review. The review comes after arrival, and is never changed or removed.
+- Only a manager changes someone else's trip, including who sold it.
 - Removing a trip deletes its expectations.
 - Only a manager changes the list of agents, or someone else's name. No agent is removed, and a trip is only given one who's on the list.
 
@@ -39,6 +40,12 @@ The proofs take Stet's store and sign-in on trust, and are about calls that retu
 - A guest is sent all of their trips, and a manager who opens a reviewed trip gets its review.
 - The answers that are sent for a trip are the ones that were saved for it, with the expectations as "expected" and the review as "found".
 - Only eight routes can look inside saved answers, and no mail can. For those eight, no reply or refusal depends on answers that the caller may not see (src/secrecy.stet). Managers can tell whether a guest has answered. Only src/state.stet can write those tables, so no route can unseal a row by copying it to another trip. Any code could still compare a saved row with an exact guess, and that no other route does is only tested.
+
+**"Change who sold it"**
+- It gives that one trip the chosen seller. Nothing else about the trip changes, and nor does any other trip, name, agent or answer.
+- It saves nothing unless the trip still has the seller that the request says the manager saw. Before arrival, it then accepts direct bookings and any listed agent, and nothing else.
+- After arrival, it never takes a trip from the seller that it counts for.
+- These are only tested: that it sends no mail, that it accepts an agent for an arrived guest's typed name, that the page sends the seller that was shown, "Sold by" on a new guest, and that a guest's open form doesn't put the old seller back.
 
 **Gaps,** as the server sends them
 - A report is made from each reviewed trip of its period, just once, under its own agent, whether the guest chose that agent or typed their name. A listed agent's figures carry that agent's name. Where a period begins, the lodge's date, and the other names that are shown are only tested.
@@ -53,7 +60,7 @@ The proofs take Stet's store and sign-in on trust, and are about calls that retu
 
 ## What's only tested
 
-Everything else, including all of the page: how each screen picks, words and draws its figures. So are the other mail, and that guests are refused the managers' calls. The tests also cover stale screens, lost replies, crashes, and races between two managers, between two reviews, and between a save and the arrival. One plays a scene twice with different sealed expectations, and fails if any reply lets the guest, a manager or a stranger tell which.
+Everything else, including all of the page: how each screen picks, words and draws its figures. So are the other mail, and that guests are refused the managers' calls. The tests also cover stale screens, lost replies, crashes, and races between two managers, between two reviews, between a save and the arrival, and between managers and a guest who all choose a seller. One plays a scene twice with different sealed expectations, and fails if any reply lets the guest, a manager or a stranger tell which.
 
 test/large_lodge.mjs asks the built server for the gaps, a subject, and a seller's page and sheet, with 20,000 reviews whose notes are all 500 letters long. Each takes about a tenth of a second. A report holds its period's reviews in memory, and is refused if it needs more than the 256 MB that a request may use.
 

@@ -124,6 +124,34 @@ pub data Sale { key id: Text, seller: Seller? }
 
 // `seller_id` is an agent's, or `direct_id`.
 export mutation change_seller(manager: Staff, edit db: State, seen: Seen<Sale>, seller_id: Text) {
+  spec trip_id = seen.value.id
+  spec chosen = if seller_id == "direct" { Seller.direct } else { Seller.agent(seller_id) }
+  spec was = (old db).trips.row(trip_id)
+
+  // That trip gets that seller, and nothing else changes.
+  claim if succeeds {
+    was is some(earlier) and db.trips.row(trip_id) == some(Trip { ..earlier, seller: chosen })
+  }
+
+  claim db.trips.differs_only_at((old db).trips, trip_id)
+  claim identical(db.names, (old db).names) and identical(db.agents, (old db).agents)
+  claim identical(db.expectations, (old db).expectations)
+    and identical(db.reviews, (old db).reviews)
+
+  // Nobody's choice is replaced by a manager who hasn't seen it.
+  claim if succeeds { was?.seller == seen.value.seller }
+
+  // Before arrival, any listed seller is accepted, even one who's no longer offered.
+  claim if was?.stage == :upcoming and was?.seller == seen.value.seller {
+    succeeds == (seller_id == "direct" or db.agents.has(seller_id))
+  }
+
+  // After it, no seller is rid of a trip that counted for them.
+  claim if succeeds and was is some(earlier) and earlier.stage is not :upcoming {
+    counted_for = agents.seller_of(old db, earlier)
+    counted_for is some(:unlisted(_)) or counted_for == some(chosen)
+  }
+
   id = seen.value.id
   trip = access.any_trip(db, manager, id)
   seen.check_unchanged(
