@@ -70,12 +70,14 @@ async function travel({ name, guest }, seller) {
   await guest("trips/review", { id, found: answers(3) })
 }
 
-async function report(name, args) {
+async function timed(name, args) {
   const start = performance.now()
-  const result = await manager(name, { period: "ever", ...args })
+  const result = await manager(name, args)
   console.log(`${name}: ${Math.round(performance.now() - start)} ms`)
   return result
 }
+
+const report = (name, args) => timed(name, { period: "ever", ...args })
 
 await logged(/^ready/m)
 const manager = newClient(), agents = [], guests = []
@@ -98,6 +100,12 @@ const sides = { subject: "food", own: tally(18_000), others: tally(2_000) }
 const page = await report("seller_report/read", { id: "direct", page: 359 })
 assert.deepEqual([page.subjects[2], page.noted.length, page.has_older_notes], [sides, 50, false])
 assert.deepEqual((await report("seller_report/sheet", { id: "direct" })).subjects[2], sides)
+
+// The desk finds one typed name among them all, and says which agent it meant.
+const query = { search: "Typed 19981", filter: "", sort: "", page: 1, page_size: 25 }
+const [{ booking, seller }] = (await timed("desk/list", { stage: "reviewed", query })).page.rows
+await timed("desk/change_seller", { seen: { id: booking.id, seller }, seller_id: agents[0] })
+assert.equal((await report("report/overview")).unassigned_count, 999)
 
 server.kill()
 await once(server, "exit")
