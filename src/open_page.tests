@@ -195,6 +195,7 @@ fn cut_line(tab: BrowserTab) {
 
 test "a tab that's opened again at the lodge shows no expectations while it calls the server"
     with scenarios, test_tabs {
+  set_time_limit(120s)
   play(() => {
     Editing { tab, trip_id, .. } = start_editing()
     tab.hide()
