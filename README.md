@@ -62,7 +62,7 @@ The proofs take Stet's store and sign-in on trust, and are about calls that retu
 
 Everything else, including all of the page: how each screen picks, words and draws its figures. So are the other mail, and that guests are refused the managers' calls. The tests also cover stale screens, lost replies, crashes, and races between two managers, between two reviews, between a save and the arrival, and between managers and a guest who all choose a seller. One plays a scene twice with different sealed expectations, and fails if any reply lets the guest, a manager or a stranger tell which.
 
-test/large_lodge.mjs asks the built server for the gaps, a subject, and a seller's page and sheet, with 20,000 reviews whose notes are all 500 letters long. Each takes about a tenth of a second. It also searches the desk's list of them, and changes one's seller. A report holds its period's reviews in memory, and is refused if it needs more than the 256 MB that a request may use.
+test/large_lodge.mjs asks the built server for the gaps, a subject, and a seller's page and sheet, with 20,000 reviews whose notes are all 500 letters long. Each takes a tenth to a quarter of a second. It also searches the desk's list of them, and changes one's seller. A report holds its period's reviews in memory, and is refused if it needs more than the 256 MB that a request may use.
 
 ## Where the seal stops
 
