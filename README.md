@@ -26,9 +26,12 @@ Start reading at src/state.stet, which has the data and its rules, and src/acces
 
 The proofs take Stet's store and sign-in on trust, and are about calls that return. They say nothing of timing or panics, or of rows that another release saved.
 
+A **seller** is a listed agent, or direct bookings. A **typed name** is what a guest gives when they don't find their agent on the list.
+
 **Saved data,** for every change that the server can make. These are also checked at each change.
 - Only a manager marks a guest as arrived, and that's never undone.
-- After arrival, expectations never change, and the trip can't be removed or given another date or agent. A manager can only say which agent a typed name meant.
+- After arrival, expectations never change, and the trip can't be removed or given another date.
+- After arrival, a trip keeps its seller, unless it has a typed name. A manager can give that to any agent on the Agents screen, even if it already counts for another. Renaming an agent can also change whom a typed name counts for.
 - Only a trip's guest writes its expectations and its review. The review comes after arrival, and is never changed or removed.
 - Only a manager changes someone else's trip, including who sold it.
 - Removing a trip deletes its expectations.
@@ -36,24 +39,27 @@ The proofs take Stet's store and sign-in on trust, and are about calls that retu
 
 **Answers**
 - Expectations and reviews are saved just as they're sent. A guest's review of their own trip is accepted if they've arrived, haven't reviewed it, and have rated something. That the other calls accept valid requests is only tested.
-- Nobody gets a trip's expectations between its arrival and its review, apart from the repeat that's under "Where the seal stops". Before arrival only its guest gets them. After the review, its guest and the managers get both sets of answers, and nobody else does.
+- The server sends nobody a trip's expectations between its arrival and its review, apart from the repeat that's under "Where the seal stops". Before arrival only its guest gets them. After the review, its guest and the managers get both sets of answers, and nobody else does.
 - A guest is sent all of their trips, and a manager who opens a reviewed trip gets its review.
 - The answers that are sent for a trip are the ones that were saved for it, with the expectations as "expected" and the review as "found".
-- Only eight routes can look inside saved answers, and no mail can. For those eight, no reply or refusal depends on answers that the caller may not see (src/secrecy.stet). Managers can tell whether a guest has answered. Only src/state.stet can write those tables, so no route can unseal a row by copying it to another trip. Any code could still compare a saved row with an exact guess, and that no other route does is only tested.
+- No mail can read saved answers, and only eight kinds of request can. Their replies and refusals give away nothing about answers that the caller may not see (src/secrecy.stet), though managers can tell whether a guest has answered. Nor can sealed answers be opened by copying them to another trip. It's only tested that no other request says whether a guess at the answers is right.
 
 **"Change who sold it"**
 - It gives that one trip the chosen seller. Nothing else about the trip changes, and nor does any other trip, name, agent or answer.
 - It saves nothing unless the trip still has the seller that the request says the manager saw. Before arrival, it then accepts direct bookings and any listed agent, and nothing else.
-- After arrival, it never takes a trip from the seller that it counts for.
+- After arrival, this action never moves a trip that already counts for a seller.
 - These are only tested: that it sends no mail, that it accepts an agent for an arrived guest's typed name, that the page sends the seller that was shown, "Sold by" on a new guest, and that a guest's open form doesn't put the old seller back.
 
 **Gaps,** as the server sends them
-- A report is made from each reviewed trip of its period, just once, under its own agent, whether the guest chose that agent or typed their name. A listed agent's figures carry that agent's name. Where a period begins, the lodge's date, and the other names that are shown are only tested.
+- A report is made from each reviewed trip of its period, just once, under its own agent, whether the guest chose that agent or typed their name. A listed agent's figures carry that agent's name. The day that a period begins, today's date at the lodge, and the other names that are shown are only tested.
 - The totals for a subject, for each agent and for each month come from just those guests who rated it both times on one trip. An average is right to the nearest tenth. Which months are shown is only tested.
 - One guest's gap is found minus expected, and there's none unless they rated the subject both times. That holds for the side-by-side cards, the remarks and a row of the spreadsheet, whose cells are in the right order. Which remarks are listed, and putting the rows into the file, are only tested.
-- "Work at the lodge", "Likely oversold", "Lives up to it" and "Too few reviews" are each given exactly when their rule is met. Choosing between the other two verdicts is only tested.
-- A person counts once in each figure. A seller is named exactly when three or more of their guests fall short by the bar, and clearly more than everyone else. The lodge is never blamed on one seller's guests alone.
-- A seller's page has their guests' totals and everyone else's. So does the sheet, but a side with fewer than three people is sent empty. Its only text is the seller's name, and its only date is today's. The page's notes, the sentences, and that the sheet fits one A4 page are only tested.
+- Someone who came several times counts as one guest, but each of their trips counts in the averages.
+- "Work at the lodge", "Likely oversold", "Lives up to it" and "Too few reviews" are each given exactly when their rule in NOTES.md is met. Choosing between "Mixed" and "Too early to say why" is only tested.
+- A seller is named as likely to oversell exactly when their guests' average gap is below zero, and below everyone else's, by more than is put down to chance (the "bar" in NOTES.md). That takes at least three guests on each side.
+- The lodge is never blamed on one seller's guests alone. For this and the other verdicts, it's only tested that unlisted names are kept apart from each other, and that none counts as a seller.
+- A seller's page and sheet have their guests' totals and everyone else's. The page's notes, the sentences, and that the sheet fits one A4 page are only tested.
+- The sheet leaves out any figure from fewer than three people. The only name on it is the seller's, and the only date is today's. A figure can still show what each guest said, as when they all gave a 1.
 
 **Reminders**
 - Each try to send one first looks at the trip, and sends nothing if it has gone, if its guest has answered or is disabled, or if they've arrived and haven't been reminded since. A mail that's already on its way to the relay isn't called back, and invitations aren't covered. That a reminder which is still wanted arrives at its guest's address, and replaces an earlier one, is only tested.
@@ -62,13 +68,13 @@ The proofs take Stet's store and sign-in on trust, and are about calls that retu
 
 Everything else, including all of the page: how each screen picks, words and draws its figures. So are the other mail, and that guests are refused the managers' calls. The tests also cover stale screens, lost replies, crashes, and races between two managers, between two reviews, between a save and the arrival, and between managers and a guest who all choose a seller. One plays a scene twice with different sealed expectations, and fails if any reply lets the guest, a manager or a stranger tell which.
 
-test/large_lodge.mjs asks the built server for the gaps, a subject, and a seller's page and sheet, with 20,000 reviews whose notes are all 500 letters long. Each takes a tenth to a quarter of a second. It also searches the desk's list of them, and changes one's seller. A report holds its period's reviews in memory, and is refused if it needs more than the 256 MB that a request may use.
+test/large_lodge.mjs asks the built server for the gaps, a subject, and a seller's page and sheet, with 20,000 reviews whose notes are all 500 unaccented letters long. Each takes a tenth to a quarter of a second. It also searches the desk's list of them, and changes one's seller. A report holds its period's reviews in memory, and is refused if it needs more than the 256 MB that a request may use.
 
 ## Where the seal stops
 
 The server doesn't read out expectations between an arrival and its review. It does repeat its reply to a save from before the arrival, if the very same request is sent again within a day, but that request has the answers in it.
 
-A page that was opened earlier already has them, and all that it does about that is only tested (site/src/seal.stet). It takes them off the screen when it hears of the arrival, and doesn't quote or store an unsaved edit. It covers them while it's hidden, offline or can't reach the server, and only uncovers them once the server has said that there's been no arrival.
+A page that was opened earlier already has them, and all that it does about that is only tested (site/src/seal.stet). It takes them off the screen when it hears of the arrival, and doesn't quote or store an unsaved edit. It covers them while it's hidden, offline or can't reach the server, and only uncovers them once the server has said that there's been no arrival. One exception is known: they can show for a few seconds when a guest whose session ended signs in again (bug 1 in REVIEWS.md).
 
 A page that's in view at the arrival still shows them until it notices. That takes a few seconds if the server refuses connections, and about 40 if the line dies with no sign. The same goes for a computer that wakes without having hidden the tab. Covered answers stay in the page's memory, where a browser's developer tools can read them, and nothing stops a guest from keeping a copy before they arrive.
 
