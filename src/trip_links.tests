@@ -1,11 +1,14 @@
 // The link in a reminder, `/?trip=ID`, which may be opened where someone else is signed in.
+import calls { Edit }
 import test_tabs { BrowserTab, css }
-import server/scenarios { checkpoint, last_as_reply, wait }
-import ./account { joined, sign_in_by_form }
+import server/scenarios { TestClient, checkpoint, last_as_reply, wait }
+import ../share/stages { Stage }
+import ./account { joined, sign_in_by_form, signed_in }
 import ./change_seller { Lodge, open_lodge }
-import ./desk { arrived_on }
+import ./desk { arrive, arrived_on }
 import ./main { play }
 import ./outreach
+import ./people { invited }
 import ./plans { plan_for, rated }
 import ./seller_report
 import ./trips
@@ -42,6 +45,73 @@ test "Bo's reminder, on Ann's phone, leads to his own review and leaves hers alo
     office = manager.open_tab("/agents/direct")
     expect office.texts(css("[data-subject=food] td"))[..4] == ["2.0", "2.0", "0.0", "1"]
     expect not manager.send(Server.seller_report.read(otter.group_id(), :ever, 0)).has_reviews
-    account.signed_in("ann").send(Server.trips.review(anns, rated(0, 0, 5, 0)))
+    signed_in("ann").send(Server.trips.review(anns, rated(0, 0, 5, 0)))
+  })
+}
+
+// Adds a trip at this stage, whose every note is "About" and its id. One that awaits its review has
+// an unsent draft of that on the guest's device.
+fn marked_trip(guest: TestClient, manager: TestClient, stage: Stage) -> Text {
+  plan = plan_for(rated(3, 3, 3, 3))
+  id = guest.send(Server.plans.start(plan))
+  var marked = copy plan
+  marked.expected.food.note = "About {id}"
+  _ = guest.send(Server.plans.revise(id, Edit.of(plan, marked)))
+  if stage is not :upcoming { arrive(manager, id) }
+  if stage is :reviewed { guest.send(Server.trips.review(id, marked.expected)) }
+  if stage is :arrived {
+    tab = guest.open_tab("/?trip={id}")
+    tab.type("Food: note", "About {id}")
+    wait(5s)
+    tab.close()
+  }
+
+  id
+}
+
+fn answers_shown(tab: BrowserTab, trip_ids: [Text]) -> List<Text> {
+  trip_ids.filter(id => tab.screen().contains("About {id}"))
+}
+
+test "whatever trips an account has, a link shows and saves answers for its own trip alone"
+    with scenarios, test_tabs {
+  set_time_limit(5m)
+  play(() => {
+    (manager, (ann, ann_id), bo) = (signed_in("admin"), invited("ann"), joined("bo"))
+    removed = marked_trip(ann, manager, :upcoming)
+    ann.send(Server.plans.cancel(removed))
+    stages: List<Stage> =
+      each([], [:upcoming], [:arrived], [:reviewed], [:reviewed, :arrived, :arrived, :upcoming])
+    anns = stages.map(stage => marked_trip(ann, manager, stage))
+    bos = Stage.all.reversed().map(stage => marked_trip(bo, manager, stage))
+    if each(false, true) { manager.send(Server.people.set_role(ann_id, :manager)) }
+    (account, all) = (signed_in("ann"), anns + bos + [copy removed])
+
+    var refusals = Set<Text>()
+    for id in bos + [removed, "made-up"] {
+      tab = account.open_tab("/?trip={id}")
+      expect tab.is_visible(not_anns) and not has_form(tab) and answers_shown(tab, all).is_empty()
+      refusals.add(tab.texts(css("main"))[0])
+      tab.close()
+    }
+
+    expect refusals.size == 1
+
+    for index, id in anns {
+      (before, tab) = (account.send(Server.trips.mine()), account.open_tab("/?trip={id}"))
+      expect answers_shown(tab, all) == [copy id]
+      if stages[index] is :reviewed { continue }
+      expect tab.is_visible("Answering as ann")
+      tab.click("Food: 1, Poor")
+      saving: [Str] = if stages[index] is :upcoming {
+        ["Save my expectations"]
+      } else {
+        ["Send my review", "Send"]
+      }
+
+      for control in saving { tab.click(control) }
+      changed = account.send(Server.trips.mine()).filter(trip => not before.has(trip))
+      expect changed.map(trip => trip.id) == [copy id]
+    }
   })
 }
