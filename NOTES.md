@@ -20,6 +20,7 @@ A **guest** says what they expect of their own trip, and later what they found. 
 11. A seller's sheet never gives me away: it has no name, note or arrival date, and no figure from fewer than three people. It names no other agent. That's of each sheet by itself, since an agent may have several.
 12. Only a manager changes who sold someone else's trip.
 13. Changing who sold a trip changes nothing else about it, and no other trip.
+14. A link to one trip never shows or saves answers for another.
 
 ## Other rules
 Trips
@@ -35,7 +36,9 @@ Trips
 - Expectations can't be given offline, and a reload loses any that aren't saved.
 - An arrival empties any open form for a next trip.
 - A page that has shown that form says when unsaved text is lost, but doesn't quote it.
-- Reviews carry the guest's name, and both forms say so.
+- Reviews carry the guest's name, and both forms say so. They show that name above the questions, even on a phone.
+- A link to a trip that isn't this account's shows no form or answers, to a guest or a manager. It names who's signed in, and offers their own trips, or to sign in as someone else, which then opens that link. The words are the same whether the trip is another's, removed or unknown.
+- A guest who cancels a trip at its link gets a form for a new trip, even if they have earlier ones.
 
 Agents
 - Agents don't sign in. They're names on a list that the managers keep.

@@ -1,15 +1,16 @@
 // The link in a reminder, `/?trip=ID`, which may be opened where someone else is signed in.
 import calls { Edit }
 import test_tabs { BrowserTab, css }
-import server/scenarios { TestClient, checkpoint, last_as_reply, wait }
+import server/scenarios { TestClient, anonymous, checkpoint, consistently, last_as_reply, wait }
 import ../share/stages { Stage }
-import ./account { joined, sign_in_by_form, signed_in }
+import ./account { UserName, joined, sign_in_by_form, signed_in }
 import ./change_seller { Lodge, open_lodge }
 import ./desk { arrive, arrived_on }
 import ./main { play }
 import ./outreach
 import ./people { invited }
 import ./plans { plan_for, rated }
+import ./reset
 import ./seller_report
 import ./trips
 
@@ -112,6 +113,91 @@ test "whatever trips an account has, a link shows and saves answers for its own 
       for control in saving { tab.click(control) }
       changed = account.send(Server.trips.mine()).filter(trip => not before.has(trip))
       expect changed.map(trip => trip.id) == [copy id]
+    }
+  })
+}
+
+test "a link that isn't Ann's leads to her own trips, and her unsent review waits there"
+    with scenarios, test_tabs {
+  play(() => {
+    (manager, ann) = (signed_in("admin"), joined("ann"))
+    (anns, bos) =
+      (marked_trip(ann, manager, :arrived), marked_trip(joined("bo"), manager, :upcoming))
+    tab = ann.open_tab("/?trip={bos}")
+    expect not tab.has_text(css("main"), "bo")
+    tab.click("Go to your own trips")
+    expect tab.address() == "/" and tab.value("Food: note") == "About {anns}"
+    tab.type("Food: note", "About {anns}, and more")
+    tab.back()
+    expect tab.is_visible(not_anns) and answers_shown(tab, [anns]).is_empty()
+  })
+}
+
+test "a review that another device overtook can still be read at its own link"
+    with scenarios, test_tabs {
+  play(() => {
+    ann = joined("ann")
+    id = marked_trip(ann, signed_in("admin"), :arrived)
+    ann.send(Server.trips.review(id, rated(1, 1, 1, 1)))
+    expect ann.open_tab("/?trip={id}").screen().contains("You typed this earlier")
+  })
+}
+
+test "a guest who cancels at their trip's link gets a form for a new trip"
+    with scenarios, test_tabs {
+  play(() => {
+    (manager, ann) = (signed_in("admin"), joined("ann"))
+    if each(false, true) { _ = arrived_on(ann, manager, plan_for(rated(3, 3, 3, 3))) }
+    tab = ann.open_tab("/?trip={marked_trip(ann, manager, :upcoming)}")
+    tab.click("I'm no longer coming")
+    tab.set_network(each(:ok, :late_reply(1s), :lost_reply(1)))
+    tab.click("Remove trip")
+    expect consistently(5s, () => not tab.is_visible(not_anns))
+    expect tab.is_visible("Answering as ann") and tab.value("Food: note") == ""
+
+    tab.type("When do you arrive?", "2027-09-01")
+    for control in ["I booked with the lodge", "Food: 2, Fair", "Save my expectations"] {
+      tab.click(control)
+    }
+
+    expect tab.address() == "/" and tab.is_visible("I'm no longer coming")
+    tab.back()
+    expect tab.is_visible(not_anns)
+  })
+}
+
+test "a trip that the desk removes isn't replaced by another at its link"
+    with scenarios, test_tabs {
+  play(() => {
+    (manager, ann) = (signed_in("admin"), joined("ann"))
+    _ = arrived_on(ann, manager, plan_for(rated(3, 3, 3, 3)))
+    id = marked_trip(ann, manager, :upcoming)
+    tab = ann.open_tab("/?trip={id}")
+    manager.send(Server.desk.remove(desk.seen_booking(manager, id)))
+    wait(15s)
+    expect tab.is_visible(not_anns) and not has_form(tab)
+  })
+}
+
+test "every form has its guest's name in sight on a phone, however long it is"
+    with scenarios, test_tabs {
+  set_time_limit(120s)
+  play(() => {
+    (manager, name) = (signed_in("admin"), UserName.of("W".repeat(100)) else never)
+    since = checkpoint()
+    manager.send(Server.outreach.add_guest(name, "ann@example.com", plans.march(1)))
+    anonymous().send(Server.reset.set_password(account.mailed_code("ann", since), "a-password"))
+    phone = signed_in("ann").open_tab("/")
+    phone.resize(390, 700)
+    expect is_in_sight(phone, "Answering as {name}")
+    arrive(manager, desk.rows_at(manager, :upcoming)[0].booking.id)
+    for (address, words) in [
+      ("/", "Answering as {name}"),
+      ("/new-trip", "Answering as {name}"),
+      ("/?trip=made-up", "This trip isn't in {name}'s account"),
+    ] {
+      phone.visit(address)
+      expect is_in_sight(phone, words) and not phone.overflows_horizontally(css("html"))
     }
   })
 }

@@ -27,6 +27,10 @@ pub view Layout(children: view()) {
 pub view Shell(children: view()) in Layout {
   live me = await Server.account.me()
 
+  // Drafts go by a screen's path, which every trip's link shares. A review's is named for its trip.
+  live has_other_trips_draft = router.query("trip") is some(id)
+    and drafts.all.any(draft => not draft.place.ends_with("review {id}"))
+
   // Shows what other people have done meanwhile.
   task live { await Server.follow_changes() }
 
@@ -54,7 +58,7 @@ pub view Shell(children: view()) in Layout {
     </header>
     <main class="flow" class.for-guest={not @me.is_manager}>
       children()
-      <drafts.UnsavedDrafts/>
+      if not @has_other_trips_draft { <drafts.UnsavedDrafts/> }
     </main>
   </div>
 }

@@ -30,8 +30,21 @@ pub view NewPlanForm(agents: List<AgentChoice>, arrivals: Int) {
   </form>
 }
 
-pub view PlanEditor(id: Text, plan: Plan, agents: List<AgentChoice>, arrivals: Int) {
+pub view PlanEditor(
+  id: Text,
+  plan: Plan,
+  agents: List<AgentChoice>,
+  arrivals: Int,
+  on.cancel_trip,
+) {
   var draft = Draft.of(plan)
+
+  fn cancel() {
+    if await is_sure_to_cancel() {
+      on.cancel_trip()
+      await Server.plans.cancel(id)
+    }
+  }
 
   <form
     edits={edit @draft}
@@ -45,25 +58,21 @@ pub view PlanEditor(id: Text, plan: Plan, agents: List<AgentChoice>, arrivals: I
     <PlanFields plan={edit @draft} agents={agents} arrivals={arrivals}/>
     <footer>
       <button class="primary">"Save my expectations"</button>
-      <button type="button" class="ghost" on.click={await cancel(id)}>
-        "I'm no longer coming"
-      </button>
+      <button type="button" class="ghost" on.click={await cancel()}>"I'm no longer coming"</button>
     </footer>
   </form>
 }
 
 const saved_message = "Your expectations are saved."
 
-fn cancel(id: Text) {
-  is_sure = await dialog.confirm(
+fn is_sure_to_cancel() -> Bool {
+  await dialog.confirm(
     "Remove this trip?",
     detail: "Your expectations will be deleted. This doesn't cancel your booking.",
     accept: "Remove trip",
     decline: "Keep it",
     is_destructive: true,
   )
-
-  if is_sure { await Server.plans.cancel(id) }
 }
 
 view PlanFields(edit plan: Draft<Plan>, agents: List<AgentChoice>, arrivals: Int) {

@@ -10,3 +10,5 @@
 
 .steps .done, .steps [aria-current] { border-color: var(--primary) }
 .steps [aria-current] { color: var(--primary-text); font-weight: 600 }
+
+h1, hgroup p, .guest { overflow-wrap: anywhere }

@@ -11,41 +11,75 @@ import ./plan_forms { NewPlanForm, PlanEditor }
 import ./review_form { ReviewForm }
 import ./seal { arrivals_in }
 
-// Shows the trip that the address names, or else the latest.
+// Shows the trip that the address names, and never another. If it names none, shows the latest.
 view Home(trip: Text? = none) at "/" in Shell {
   live me = await Server.account.me()
   live mine = await Server.trips.mine()
   live agents = await Server.plans.agent_choices()
-  live shown = @mine.first_where(it => it.id == trip) else @mine.first()
+  live shown = if trip is none { @mine.first() } else { @mine.first_where(it => it.id == trip) }
+
+  // A guest who has just canceled the link's trip needn't be told that it isn't theirs.
+  var has_canceled = false
+  task forget_canceling {
+    restart on trip
+
+    @has_canceled = false
+  }
 
   // A manager has nothing here, unless they came as a guest first.
   task go_to_gaps {
-    run while @me.is_manager and @mine.is_empty()
+    run while @me.is_manager and @mine.is_empty() and (trip is none or @has_canceled)
 
     router.replace("/gaps")
   }
 
   <title>"Your trip"</title>
   if @shown is some(shown) {
-    <TripView trip={shown} agents={@agents} arrivals={arrivals_in(@mine)} key={shown.id}/>
+    <TripView
+      trip={shown}
+      guest={@me.name}
+      agents={@agents}
+      arrivals={arrivals_in(@mine)}
+      key={shown.id}
+      on.cancel_trip={@has_canceled = true}
+    />
     <OtherTrips mine={@mine} shown_id={shown.id}/>
+  } else if trip is some(id) and not @has_canceled {
+    <NotYourTrip id={id} name={@me.name}/>
   } else if not @me.is_manager {
-    <Heading stage={:upcoming}/>
+    <Heading stage={:upcoming} guest={@me.name}/>
     <NewPlanForm agents={@agents} arrivals={arrivals_in(@mine)}/>
   }
 }
 
+// The page can't tell whether the trip is someone else's, was removed or never existed.
+view NotYourTrip(id: Text, name: Str) {
+  <hgroup>
+    <h1>"This trip isn't in {name}'s account"</h1>
+    <p>
+      "You're signed in as {name}. The link may be someone else's, or its trip may have been removed."
+    </p>
+  </hgroup>
+  <div class="row">
+    <button class="primary" on.click={Server.sign_out("/?trip={id}")}>
+      "Sign in as someone else"
+    </button>
+    <a class="button" href="/">"Go to your own trips"</a>
+  </div>
+}
+
 view NewTrip() at "/new-trip" in Shell {
+  live me = await Server.account.me()
   live mine = await Server.trips.mine()
   live agents = await Server.plans.agent_choices()
 
   <title>"Your next trip"</title>
-  <Heading stage={:upcoming}/>
+  <Heading stage={:upcoming} guest={@me.name}/>
   <NewPlanForm agents={@agents} arrivals={arrivals_in(@mine)}/>
 }
 
-view TripView(trip: OwnTrip, agents: List<AgentChoice>, arrivals: Int) {
-  <Heading stage={stage_of(trip.progress)}/>
+view TripView(trip: OwnTrip, guest: Str, agents: List<AgentChoice>, arrivals: Int, on.cancel_trip) {
+  <Heading stage={stage_of(trip.progress)} guest={guest}/>
   match trip.progress {
     :upcoming(plan) => {
       if trip.has_expectations {
@@ -53,7 +87,13 @@ view TripView(trip: OwnTrip, agents: List<AgentChoice>, arrivals: Int) {
           "We have your expectations. You can change them until you arrive."
         </p>
       }
-      <PlanEditor id={trip.id} plan={plan} agents={agents} arrivals={arrivals}/>
+      <PlanEditor
+        id={trip.id}
+        plan={plan}
+        agents={agents}
+        arrivals={arrivals}
+        on.cancel_trip={on.cancel_trip()}
+      />
     }
     :arrived => <ReviewForm trip={trip}/>
     :reviewed(comparison) => <ComparisonCards comparison={comparison}/>
@@ -73,7 +113,7 @@ table wording(stage: Stage) -> (Str, Str, Str) {
   :reviewed => ("Side by side", "Thank you", "Here's what you expected, beside what you found.")
 }
 
-view Heading(stage: Stage) {
+view Heading(stage: Stage, guest: Str) {
   <ol class="steps">
     for step in Stage.all key step {
       <li aria-current={if step == stage { "step" }} class.done={Int(step) < Int(stage)}>
@@ -85,6 +125,11 @@ view Heading(stage: Stage) {
     <h1>{wording(stage).1}</h1>
     <p>{wording(stage).2}</p>
   </hgroup>
+
+  // Guests share phones, where the header has no room for a name.
+  if stage is not :reviewed {
+    <p class="guest">"Answering as " <strong>{guest}</strong></p>
+  }
 }
 
 view OtherTrips(mine: List<OwnTrip>, shown_id: Str) {
