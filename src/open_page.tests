@@ -2,8 +2,10 @@
 import calls { Edit }
 import test_server
 import test_tabs { BrowserTab, TabStorageArea, css }
-import server/scenarios { TestClient, becomes_true, consistently, kill, start, wait }
-import ./account { joined, signed_in }
+import server/scenarios {
+  TestClient, anonymous, as_user, becomes_true, consistently, kill, start, wait,
+}
+import ./account { joined, sign_in_by_form, signed_in }
 import ./desk { arrive }
 import ./main { play }
 import ./plans { own_plan, plan_for, rated }
@@ -227,6 +229,43 @@ test "before the arrival, a tab that's opened again has what was typed, once the
     expect tab.is_focused("Food: note")
     tab.click("Save my expectations")
     expect shows_answers(tab) and own_plan(ann)?.expected.food.note == "Piranha and more"
+  })
+}
+
+// Ann changes her password on another device, which is then the only one that's signed in.
+fn end_session(from: Str, to: Str) {
+  signing_in = Server.account.sign_in("ann@example.com", from)
+  laptop = as_user("laptop").with_login(anonymous().post_call(signing_in))
+  laptop.send(Server.account.change_password(from, to))
+}
+
+test "signing in again shows no expectations until the server has said that there's been no arrival"
+    with scenarios, test_tabs {
+  set_time_limit(120s)
+  play(() => {
+    Editing { tab, trip_id, .. } = start_editing()
+    end_session("a-password", "another-password")
+    expect becomes_true(40s, () => tab.is_visible("Your session has ended."))
+    has_arrived = each(true, false)
+    if has_arrived { arrive(signed_in("admin"), trip_id) }
+    wait(90s)
+
+    every_time = test_server.every_time
+    tab.set_network(
+      each(:lost_request(every_time), :lost_reply(every_time)),
+      only: "/_calls/trips/",
+    )
+    sign_in_by_form(tab, "ann", "another-password")
+    expect not tab.is_visible("Your session has ended.")
+    expect consistently(20s, () => not shows_answers(tab))
+    tab.set_network(:ok)
+    if has_arrived {
+      expect consistently(10s, () => not shows_answers(tab))
+      check_sealed(tab)
+    } else {
+      expect becomes_true(30s, () => shows_answers(tab))
+      expect tab.value("Food: note") == "Piranha and more"
+    }
   })
 }
 
