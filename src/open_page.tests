@@ -8,6 +8,7 @@ import server/scenarios {
 import ./account { joined, sign_in_by_form, signed_in }
 import ./desk { arrive }
 import ./main { play }
+import ./people
 import ./plans { own_plan, plan_for, rated }
 import ./outreach
 import ./trips
@@ -362,5 +363,87 @@ test "a link to the form for a next trip doesn't bring back what was typed befor
     if each(false, true) { tab.back() } else { tab.click("Add your next trip") }
     expect tab.address() == "/new-trip" and consistently(5s, () => not shows_answers(tab))
     expect tab.value("Food: note") == ""
+  })
+}
+
+// Each way in which a page that has the form can miss an arrival.
+type Absence =
+  | hidden
+  | offline
+  | server_down
+  | on_another_screen
+  | signed_out
+  | signed_out_while_hidden
+  | signed_out_while_saving
+  | signed_in_by_another_tab
+  | disabled
+
+fn Absence.begin(self, tab: BrowserTab, admin: TestClient) {
+  match self {
+    :hidden | :signed_out_while_hidden => tab.hide()
+    :offline => tab.set_network(:offline)
+    :server_down => kill()
+    :on_another_screen => tab.click("Your account")
+    :signed_out_while_saving => {
+      tab.set_network(:late_request(1s))
+      tab.click("Save my expectations")
+    }
+    :disabled => {
+      for is_disabled in [true, false] {
+        admin.send(Server.people.set_disabled(people.id_of(admin, "ann"), is_disabled))
+      }
+    }
+    :signed_out | :signed_in_by_another_tab => {}
+  }
+
+  if @changes_password() { end_session("a-password", "another-password") }
+  wait(45s)
+}
+
+fn Absence.changes_password(self) -> Bool {
+  self is :signed_out | :signed_out_while_hidden | :signed_out_while_saving
+    | :signed_in_by_another_tab
+}
+
+fn Absence.end(self, tab: BrowserTab, ann: TestClient) {
+  match self {
+    :hidden | :signed_out_while_hidden => tab.show()
+    :on_another_screen => tab.back()
+    :signed_in_by_another_tab =>
+      return sign_in_by_form(ann.open_tab("/account"), "ann", "another-password")
+    :disabled => sign_in_by_form(tab, "ann", "a-password")
+    else => {}
+  }
+
+  if @changes_password() {
+    expect becomes_true(40s, () => tab.is_visible("Your session has ended."))
+    sign_in_by_form(tab, "ann", "another-password")
+  }
+}
+
+test "however a page has been away, only the server's word uncovers its answers, as they were typed"
+    with scenarios, test_tabs {
+  set_time_limit(5m)
+  play(() => {
+    Editing { ann, tab, trip_id } = each(start_editing(), save_next_trip_unheard())
+    (absence, has_arrived) = (each(Absence.all), each(true, false))
+    (admin, typed) = (signed_in("admin"), tab.value("Food: note"))
+    absence.begin(tab, admin)
+    tab.set_network(:lost_reply(test_server.every_time), only: "/_calls/trips/", optional: true)
+    if absence is :server_down { start([]) }
+    if has_arrived { arrive(admin, trip_id) }
+    absence.end(tab, ann)
+
+    expect consistently(10s, () => not shows_answers(tab))
+    tab.set_network(:ok)
+    if has_arrived {
+      expect consistently(20s, () => not shows_answers(tab))
+    } else {
+      expect becomes_true(60s, () => tab.is_visible("Food: note"))
+
+      // After Back, Stet doesn't fill in a form again if its save may have worked.
+      is_emptied = absence is :on_another_screen and tab.address() == "/new-trip"
+      expect tab.value("Food: note") == if is_emptied { "" } else { typed }
+    }
   })
 }
