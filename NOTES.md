@@ -10,7 +10,7 @@ A **guest** says what they expect of their own trip, and later what they found. 
 1. Nobody but me writes my expectations or my review.
 2. Only a manager can mark me as arrived, and that's never undone.
 3. Once I've arrived, my expectations never change.
-4. From my arrival until I've sent my review, I can't see my expectations, even if I've become a manager.
+4. From my arrival until I've sent my review, I can't see my expectations, even if I've become a manager. They never come back on screen.
 5. Nobody else sees my expectations until I've sent my review. After that the managers can, and other guests never do.
 6. I can only review a trip once I've arrived. I review it once, and nobody can change or remove that review.
 7. Once I've arrived, my trip can't be removed, or moved to another agent. If I typed an agent who wasn't on the list, a manager may say which agent that is.
@@ -32,7 +32,7 @@ Trips
 - Each form needs at least one rating. Any subject may be skipped, and may have a note of up to 500 characters.
 - Until arrival, the guest or a manager can remove a trip, which deletes its expectations.
 - A review can be sent at any time after arrival. A guest who gave no expectations can send one, and it makes no gap.
-- Whenever the form for expectations is opened or returned to, it's covered until the server has said that the guest hasn't arrived. So it is while the page is offline or can't reach the server. What was typed is kept.
+- Whenever the form for expectations is opened or returned to, it's covered until the server has said that the guest hasn't arrived. So it is while the page is offline or can't reach the server, and after signing in again. What was typed is kept.
 - Expectations can't be given offline, and a reload loses any that aren't saved.
 - An arrival empties any open form for a next trip.
 - A page that has shown that form says when unsaved text is lost, but doesn't quote it.

@@ -74,7 +74,7 @@ test/large_lodge.mjs asks the built server for the gaps, a subject, and a seller
 
 The server doesn't read out expectations between an arrival and its review. It does repeat its reply to a save from before the arrival, if the very same request is sent again within a day, but that request has the answers in it.
 
-A page that was opened earlier already has them, and all that it does about that is only tested (site/src/seal.stet). It takes them off the screen when it hears of the arrival, and doesn't quote or store an unsaved edit. It covers them while it's hidden, offline or can't reach the server, and only uncovers them once the server has said that there's been no arrival. One exception is known: they can show for a few seconds when a guest whose session ended signs in again (bug 1 in REVIEWS.md).
+A page that was opened earlier already has them, and all that it does about that is only tested (site/src/seal.stet). It takes them off the screen when it hears of the arrival, and doesn't quote or store an unsaved edit. It covers them while it's hidden, offline, signed out or can't reach the server, and only uncovers them once the server has said that there's been no arrival.
 
 A page that's in view at the arrival still shows them until it notices. That takes a few seconds if the server refuses connections, and about 40 if the line dies with no sign. The same goes for a computer that wakes without having hidden the tab. Covered answers stay in the page's memory, where a browser's developer tools can read them, and nothing stops a guest from keeping a copy before they arrive.
 

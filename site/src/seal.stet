@@ -13,11 +13,11 @@ pub fn arrivals_in(trips: [OwnTrip]) -> Int {
 }
 
 // Goes around any fields that hold expectations. `arrivals` is the count that their screen was
-// drawn from. A page that's hidden or out of touch doesn't hear of an arrival, so the fields stay
-// covered until the server has said that there's been none. They keep what was typed.
+// drawn from. A page that's hidden, out of touch or signed out doesn't hear of an arrival, so the
+// fields stay covered until the server has said that there's been none. They keep what was typed.
 pub view Sealable(arrivals: Int, children: view()) {
   live is_out_of_touch = not tab.online or notices.all.any(notice => notice.kind is :out_of_date)
-  live can_hear = tab.visible and not @is_out_of_touch
+  live can_hear = tab.visible and not @is_out_of_touch and not Server.session_ended
   var is_confirmed = false
   live is_covered = not (@can_hear and @is_confirmed)
 
