@@ -1,7 +1,11 @@
+import calls { Edit }
 import test_tabs { css }
 import server/scenarios { TestClient }
 import ../share/sellers { Seller }
+import ../share/stages { Stage }
 import ./account { joined, signed_in }
+import ./change_seller { Lodge, open_lodge }
+import ./desk
 import ./main { play }
 import ./plans { own_plan, plan_for, rated }
 import ./report { stay }
@@ -87,5 +91,69 @@ test "guests who type the name of an agent on the list are that agent's" with sc
     three_stays(manager, "cy", :direct, 3)
     expect first_verdict(manager) == "Likely oversold"
     expect manager.open_tab("/gaps").texts(css("td strong")) == ["Direct bookings", "Otter Tours"]
+  })
+}
+
+// Ann typed Otter's name, and found the food 4 worse than she expected.
+fn lodge_with_anns_review() -> Lodge {
+  lodge = open_lodge()
+  stay(lodge.manager, "ann", :unlisted("otter tours"), rated(0, 0, 5, 0), rated(0, 0, 1, 0))
+  lodge
+}
+
+fn sold_by(manager: TestClient, stage: Stage) -> List<Text> {
+  desk.rows_at(manager, stage).map(row => row.sold_by)
+}
+
+test "a name that's on the list can only be assigned to that agent" with scenarios, test_tabs {
+  play(() => {
+    Lodge { manager, otter, .. } = lodge_with_anns_review()
+    (before, tab) = (desk.rows_at(manager, :reviewed), manager.open_tab("/agents"))
+    tab.type("Who is otter tours?", each("Heron Travel", "A new agent"))
+    tab.click("Assign otter tours")
+    tab.click("Yes")
+    expect desk.rows_at(manager, :reviewed) == before
+    expect tab.texts(css(".form-error"))
+      == ["“otter tours” is on the list as Otter Tours, so it can only be assigned to them."]
+
+    tab.type("Who is otter tours?", "Otter Tours")
+    tab.click("Assign otter tours")
+    tab.click("Yes")
+    expect desk.rows_at(manager, :reviewed)[0].seller == otter
+  })
+}
+
+test "a renamed agent keeps the guests who typed their name and have arrived"
+    with scenarios, test_tabs {
+  play(() => {
+    Lodge { manager, otter, heron, .. } = lodge_with_anns_review()
+    typed = plan_for(rated(3, 3, 3, 3), :unlisted("Otter Tours"))
+    _ = desk.arrived_on(joined("bo"), manager, typed)
+    _ = manager.send(
+      Server.agents.rename(otter.group_id(), Edit.of("Otter Tours", "Otter Tours Ltd"))
+    )
+    expect sold_by(manager, :reviewed) + sold_by(manager, :arrived)
+      == ["Otter Tours Ltd", "Otter Tours Ltd"]
+    tab = manager.open_tab("/agents/{otter.group_id()}")
+    expect tab.texts(css("[data-subject=food] td"))[..4] == ["5.0", "1.0", "−4.0", "1"]
+    expect manager.get("/reviews.csv").body.contains(`"Otter Tours Ltd","Food","5","1","-4"`)
+
+    _ = joined("cy").send(Server.plans.start(typed))
+    expect manager.send(Server.unlisted.list())
+      == [TypedName { name: "Otter Tours", trip_count: 1 }]
+    manager.send(Server.unlisted.assign("Otter Tours", heron.group_id()))
+    expect sold_by(manager, :upcoming) == ["Heron Travel"]
+    _ = manager.send(Server.agents.rename(heron.group_id(), Edit.of("Heron Travel", "Otter Tours")))
+    expect sold_by(manager, :reviewed) + sold_by(manager, :arrived)
+      == ["Otter Tours Ltd", "Otter Tours Ltd"]
+  })
+}
+
+test "a renamed agent doesn't keep an upcoming trip that only has their old name" with scenarios {
+  play(() => {
+    Lodge { manager, otter, .. } = open_lodge()
+    _ = joined("di").send(Server.plans.start(plan_for(rated(3, 3, 3, 3), :unlisted("otter tours"))))
+    _ = manager.send(Server.agents.rename(otter.group_id(), Edit.of("Otter Tours", "Otters")))
+    expect sold_by(manager, :upcoming) == ["otter tours (not listed)"]
   })
 }
