@@ -13,7 +13,7 @@ A **guest** says what they expect of their own trip, and later what they found. 
 4. From my arrival until I've sent my review, I can't see my expectations, even if I've become a manager. They never come back on screen.
 5. Nobody else sees my expectations until I've sent my review. After that the managers can, and other guests never do.
 6. I can only review a trip once I've arrived. I review it once, and nobody can change or remove that review.
-7. Once I've arrived, my trip can't be removed, or moved to another agent. If I typed an agent who wasn't on the list, a manager may say which agent that is.
+7. Once I've arrived, my trip can't be removed, or moved to another agent. If I typed an agent who wasn't on the list, a manager may say which agent that is. Once my arrived trip counts for a seller, it counts for that seller for good.
 8. A gap comes only from subjects that the same guest rated both times, on the same trip.
 9. Nobody is blamed on a gap smaller than the bar, or on fewer than three people. The lodge is never blamed on one seller's guests alone.
 10. Only managers see the gaps, a seller's page or sheet, or the list of guests, and only they change the list of agents.

@@ -11,8 +11,8 @@ import ../share/sellers { AgentName, Seller }
 import ../share/stages { Stage }
 import ./roles { Role }
 import ./trip_rules {
-  becomes_reviewed, has_arrived, is_by_guest, is_by_manager, is_in_order, keeps_guest,
-  stays_settled,
+  becomes_reviewed, has_arrived, is_by_guest, is_by_manager, is_in_order, keeps_counting,
+  keeps_guest, keeps_typed_trips, stays_settled,
 }
 
 // A form shows the message that follows each `where`.
@@ -131,6 +131,13 @@ pub State is saved_state.Stored {
       trips.all_changes(before.trips, (_, was, now) => stays_settled(was, now, tx)),
     )
     proved require kept_settled
+
+    kept_counting = tx.keeps_rule(
+      "once an arrived trip counts for a seller, it does so for good",
+      trips.all_changes(before.trips, (id, _, _) => keeps_counting(before, after, id))
+        and agents.all_changes(before.agents, (_, was, _) => keeps_typed_trips(before, after, was)),
+    )
+    proved require kept_counting
 
     kept_locked = tx.keeps_rule(
       "after arrival, expectations never change",

@@ -39,8 +39,11 @@ fn review(edit db: State, id: Str, author: Str) {
 
 // Returns whether the rules let `user_id` make this edit. Mia is the manager.
 fn is_allowed(user_id: Str, make_edit: fn(edit State)) -> Bool {
+  is_allowed_from(sample_state(), user_id, make_edit)
+}
+
+fn is_allowed_from(before: State, user_id: Str, make_edit: fn(edit State)) -> Bool {
   role = if user_id == "mia" { Role.manager } else { Role.guest }
-  before = sample_state()
   var after = copy before, tx = saved_state.fake_tx(user_id, Moment.epoch(), role.rank())
   make_edit(edit after)
   saved_state.run_rules(before, after, edit tx)
@@ -99,6 +102,27 @@ test "after arrival, a trip keeps its agent and its date" {
 
   moved = Trip { ..anns_trip(stage), arrives_on: march(10) }
   expect not is_allowed("mia", db => db.trips.put(stage.name, moved))
+}
+
+test "once an arrived trip counts for a seller, it does so for good" {
+  stage = each(Stage.all)
+  var before = sample_state()
+  before.agents.insert("heron", Agent { name: "Heron Travel" })
+  set_seller(edit before, stage, :unlisted("otter tours"))
+  (renamed, may_move) = (Agent { name: "Otter Tours Ltd" }, stage is :upcoming)
+
+  expect is_allowed_from(before, "mia", db => set_seller(edit db, stage, :agent("heron")))
+    == may_move
+  expect is_allowed_from(before, "mia", db => db.agents.put("otter", renamed)) == may_move
+  expect may_move == is_allowed_from(before, "mia", db => {
+    db.agents.put("otter", renamed)
+    db.agents.put("heron", Agent { name: "Otter Tours" })
+  })
+
+  expect is_allowed_from(before, "mia", db => {
+    set_seller(edit db, stage, :agent("otter"))
+    db.agents.put("otter", renamed)
+  })
 }
 
 test "after arrival, expectations never change" {

@@ -1,8 +1,10 @@
 // What may happen to one trip, or to its answers, in one change. A row is none before it's added
 // and after it's removed. `State.rules` applies these to every row that changes.
+import unicode
 import server/saved_state { Tx }
+import ./agents { seller_of }
 import ./roles { Role }
-import ./state { State, Trip }
+import ./state { Agent, State, Trip }
 
 pub fn is_by_manager(tx: Tx) -> Bool { tx.role >= Role.manager.rank() }
 
@@ -31,6 +33,21 @@ pub fn stays_settled(old_trip: Trip?, new_trip: Trip?, tx: Tx) -> Bool {
   keeps_seller = now.seller == was.seller or (is_assigned and is_by_manager(tx))
   keeps_date = was.stage is :upcoming or now.arrives_on == was.arrives_on
   now.stage is :upcoming or (keeps_seller and keeps_date)
+}
+
+// Whom a trip counts for depends on the list of agents too, since a typed name may be on it.
+pub fn keeps_counting(before: State, after: State, trip_id: Str) -> Bool {
+  was = before.trips.get(trip_id) else return true
+  counted_for = seller_of(before, was)
+  if was.stage is :upcoming or counted_for is none | some(:unlisted(_)) { return true }
+  after.trips.get(trip_id) is some(now) and seller_of(after, now) == counted_for
+}
+
+// A change to an agent can move trips whose own rows stay as they are.
+pub fn keeps_typed_trips(before: State, after: State, old_agent: Agent?) -> Bool {
+  name = unicode.name_key(old_agent?.name else return true)
+  trip_ids = before.trips.all_with_key(it => it.unlisted_name, name).keys()
+  trip_ids.all(id => keeps_counting(before, after, id))
 }
 
 pub fn has_arrived(db: State, trip_id: Str) -> Bool {
