@@ -43,7 +43,8 @@ Trips
 Agents
 - Agents don't sign in. They're names on a list that the managers keep.
 - No two have the same name, ignoring case. One who's no longer offered can't be newly chosen by a guest, and stays in the reports.
-- A typed name that's on the list, ignoring case, counts for that agent, even one who's no longer offered. Until a manager assigns it, renaming the agent undoes that.
+- A typed name that's on the list, ignoring case, counts for that agent, even one who's no longer offered. It can only be assigned to them, and a refusal says whose it is.
+- Renaming an agent assigns them every arrived or reviewed trip that has their old name typed. An upcoming one is left with a name that isn't listed.
 - Guests who typed any other name are shown together, until a manager assigns that name to an agent. That can't be undone.
 - Those guests, and any who gave no name, belong to no seller, but count in "everyone" and "everyone else".
 

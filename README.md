@@ -31,7 +31,7 @@ A **seller** is a listed agent, or direct bookings. A **typed name** is what a g
 **Saved data,** for every change that the server can make. These are also checked at each change.
 - Only a manager marks a guest as arrived, and that's never undone.
 - After arrival, expectations never change, and the trip can't be removed or given another date.
-- After arrival, a trip keeps its seller, unless it has a typed name. A manager can give that to any agent on the Agents screen, even if it already counts for another. Renaming an agent can also change whom a typed name counts for.
+- Once an arrived guest's trip counts for a seller, it counts for that seller for good, whatever names are assigned or agents renamed. That includes a typed name that's on the list. An arrived trip with any other typed name can still come to count for an agent.
 - Only a trip's guest writes its expectations and its review. The review comes after arrival, and is never changed or removed.
 - Only a manager changes someone else's trip, including who sold it.
 - Removing a trip deletes its expectations.

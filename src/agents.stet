@@ -28,9 +28,42 @@ export mutation rename(
   name: Edit<AgentName>,
 ) -> AgentName {
   var agent = access.agent(db, manager, id)
-  agent.name = free_name(db, id, name.over(agent.name))
+  new_name = free_name(db, id, name.over(agent.name))
+  keep_arrived_trips(edit db, id, agent.name)
+  agent.name = new_name
   db.agents.put(id, agent)
   agent.name
+}
+
+// A trip with a typed name only counts for an agent while they have that name. This gives them the
+// ones that have arrived for good.
+fn keep_arrived_trips(edit db: State, id: Str, name: Str) {
+  claim every trip_id: Text {
+    db.trips.row(trip_id) == kept_for((old db).trips.row(trip_id), id, name)
+  }
+
+  claim identical(db.names, (old db).names) and identical(db.agents, (old db).agents)
+  claim identical(db.expectations, (old db).expectations)
+    and identical(db.reviews, (old db).reviews)
+
+  trip_ids = db.trips.all_with_key(it => it.unlisted_name, unicode.name_key(name)).keys()
+  for done, trip_id in trip_ids {
+    invariant every key: Text {
+      was = (old db).trips.row(key)
+      db.trips.row(key) == if trip_ids[..done].has(key) { kept_for(was, id, name) } else { was }
+    }
+
+    if db.trips.get(trip_id) is some(trip) and trip.stage is not :upcoming {
+      db.trips.put(trip_id, Trip { ..trip, seller: :agent(id) })
+    }
+  }
+}
+
+spec fn kept_for(row: Trip?, id: Str, name: Str) -> Trip? {
+  trip = try row
+  is_theirs =
+    trip.seller is some(:unlisted(typed)) and unicode.name_key(typed) == unicode.name_key(name)
+  if is_theirs and trip.stage is not :upcoming { Trip { ..trip, seller: :agent(id) } } else { trip }
 }
 
 export mutation set_offered(manager: Staff, edit db: State, id: Text, is_offered: Bool) {

@@ -50,6 +50,27 @@ pub fn keeps_typed_trips(before: State, after: State, old_agent: Agent?) -> Bool
   trip_ids.all(id => keeps_counting(before, after, id))
 }
 
+// The rule only applies those two to the rows that changed, and that misses no trip.
+pub proof fn every_trip_keeps_counting(before: State, after: State, trip_id: Text) {
+  require after.trips.row(trip_id) == before.trips.row(trip_id)
+    or keeps_counting(before, after, trip_id)
+  require every id, agent in before.agents.contents() {
+    after.agents.row(id) == some(agent) or keeps_typed_trips(before, after, agent)
+  }
+
+  claim keeps_counting(before, after, trip_id)
+
+  trip = before.trips.row(trip_id) else return
+  if after.trips.row(trip_id) != some(trip) { return }
+  some(:unlisted(name)) = trip.seller else return
+  some(:agent(id)) = seller_of(before, trip) else return
+  if after.agents.row(id) == before.agents.row(id) {
+    prove seller_of(after, trip) == some(:agent(id))
+  } else {
+    prove keeps_typed_trips(before, after, before.agents.row(id))
+  }
+}
+
 pub fn has_arrived(db: State, trip_id: Str) -> Bool {
   db.trips.get(trip_id) is some(trip) and trip.stage is not :upcoming
 }

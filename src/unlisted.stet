@@ -22,6 +22,7 @@ export query list(manager: Staff, db: State) -> List<TypedName> {
 }
 
 // Gives every trip with this typed name to that agent, or with none, to a new agent of that name.
+// A name that's on the list already counts for its agent, so nobody else can be given it.
 export mutation assign(
   manager: Staff,
   edit db: State,
@@ -31,6 +32,13 @@ export mutation assign(
 ) {
   trip_ids = db.trips.all_with_key(it => it.unlisted_name, unicode.name_key(typed)).keys()
   if trip_ids.is_empty() { fail calls.invalid("“{typed}” has already been dealt with.") }
+
+  if db.agents.find(it => it.name, unicode.name_key(typed)) is some((owner_id, owner))
+      and agent_id != owner_id {
+    fail calls.invalid(
+      "“{typed}” is on the list as {owner.name}, so it can only be assigned to them."
+    )
+  }
 
   id = agent_id else agents.add(manager, edit db, edit tx, typed)
   _ = access.agent(db, manager, id)
