@@ -57,10 +57,11 @@ function answers(rating) {
   return { boat: answer, rooms: answer, food: answer, wildlife: answer }
 }
 
-// One trip in twenty is through a listed agent, and one has a name that no other trip has.
+// One trip in twenty is through a listed agent, and one has a name that no other trip has. The rest
+// have typed the name of one who's listed.
 function sellerOf(number) {
   if (number % 20 === 0) return { agent: agents[(number / 20) % agentCount] }
-  return number % 20 === 1 ? { unlisted: `Typed ${number}` } : "direct"
+  return number % 20 === 1 ? { unlisted: `Typed ${number}` } : { unlisted: "big tours" }
 }
 
 async function travel({ name, guest }, seller) {
@@ -83,6 +84,7 @@ await logged(/^ready/m)
 const manager = newClient(), agents = [], guests = []
 await manager("account/sign_in", { email: "admin@example.com", password })
 for (let i = 0; i < agentCount; i++) agents.push(await manager("agents/add", { name: `Agent ${i}` }))
+const big = await manager("agents/add", { name: "Big Tours" })
 for (let i = 0; i < guestCount; i++) guests.push(await joined(`guest${i}`))
 await Promise.all(guests.map(async (guest, i) => {
   for (let trip = 0; trip < tripsEach; trip++) await travel(guest, sellerOf(i * tripsEach + trip))
@@ -97,15 +99,19 @@ const food = await report("subject_report/read", { subject: "food", seller: null
 assert.deepEqual(food.gaps.everyone, tally(20_000))
 
 const sides = { subject: "food", own: tally(18_000), others: tally(2_000) }
-const page = await report("seller_report/read", { id: "direct", page: 359 })
+const page = await report("seller_report/read", { id: big, page: 359 })
 assert.deepEqual([page.subjects[2], page.noted.length, page.has_older_notes], [sides, 50, false])
-assert.deepEqual((await report("seller_report/sheet", { id: "direct" })).subjects[2], sides)
+assert.deepEqual((await report("seller_report/sheet", { id: big })).subjects[2], sides)
 
 // The desk finds one typed name among them all, and says which agent it meant.
 const query = { search: "Typed 19981", filter: "", sort: "", page: 1, page_size: 25 }
 const [{ booking, seller }] = (await timed("desk/list", { stage: "reviewed", query })).page.rows
 await timed("desk/change_seller", { seen: { id: booking.id, seller }, seller_id: agents[0] })
 assert.equal((await report("report/overview")).unassigned_count, 999)
+
+// Renaming the agent has to save all 18,000 of their trips in one change.
+await timed("agents/rename", { id: big, name: { was: "Big Tours", now: "Big Tours Ltd" } })
+assert.deepEqual((await report("seller_report/sheet", { id: big })).subjects[2], sides)
 
 server.kill()
 await once(server, "exit")
