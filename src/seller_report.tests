@@ -1,5 +1,5 @@
 import test_tabs { BrowserTab, css }
-import server/scenarios { anonymous, wait }
+import server/scenarios { TestClient, anonymous, wait }
 import ../share/sellers { AgentName, Seller }
 import ./account { joined, signed_in }
 import ./agents
@@ -174,5 +174,60 @@ test "every seller has a page and a sheet, which only managers open" with scenar
     for id in ["made-up", "unlisted"] {
       expect manager.open_tab("/agents/{id}{ending}").is_visible("That seller wasn't found.")
     }
+  })
+}
+
+// What the card, the seller's page and their sheet say about the rooms.
+fn on_rooms(manager: TestClient, seller: Seller) -> List<Text> {
+  page = "/agents/{seller.group_id()}"
+  card = manager.open_tab("/gaps")
+  expect card.texts(css("[data-subject=rooms] .verdict")) == ["Likely oversold"]
+  [card, manager.open_tab(page), manager.open_tab("{page}/sheet")].flat_map(
+    tab => tab.texts(css("[data-subject=rooms] :is(.finding, .sentence)"))
+  )
+}
+
+fn sleep_there(manager: TestClient, family: Str, seller: Seller, expected: [Int], found: Int) {
+  for number, rating in expected {
+    stay(manager, "{family}{number}", seller, rated(0, rating, 0, 0), rated(0, found, 0, 0))
+  }
+}
+
+test "an agent whose guests expected less than others isn't asked about their description"
+    with scenarios, test_tabs {
+  play(() => {
+    manager = signed_in("admin")
+    otter = listed(manager, "Otter Tours")
+    sleep_there(manager, "ann", otter, [3; 3], 1)
+    sleep_there(manager, "bo", :direct, [5; 3], 5)
+    expect on_rooms(manager, otter) == [
+      "Guests of Otter Tours are clearly more let down than the rest. They expected 3.0, where other guests expected 5.0, so also check what they were given.",
+      "It's likely oversold, as their guests are clearly more let down than the rest, but also check what they were given; with 3 guests, a shortfall counts from 1.8.",
+      "Your guests were more disappointed than others, so the lodge will look into what they were given; with 3 guests, a shortfall counts from 1.8.",
+    ]
+  })
+}
+
+test "it takes expecting 0.5 more than others for the description to be blamed"
+    with scenarios, test_tabs {
+  play(() => {
+    (manager, fives) = (signed_in("admin"), each(5, 4))
+    otter = listed(manager, "Otter Tours")
+    sleep_there(manager, "ann", otter, List.filled_by(10, i => if i < fives { 5 } else { 4 }), 3)
+    sleep_there(manager, "bo", :direct, [4; 10], 4)
+    expect on_rooms(manager, otter)
+      == if fives == 5 {
+        [
+          "Guests of Otter Tours are clearly more let down than the rest. They expected 4.5, where other guests expected 4.0.",
+          "It's likely oversold, as their guests are clearly more let down than the rest; with 10 guests, a shortfall counts from 1.0.",
+          "Your guests were more disappointed than others, so we'd welcome a talk about how it's described; with 10 guests, a shortfall counts from 1.0.",
+        ]
+      } else {
+        [
+          "Guests of Otter Tours are clearly more let down than the rest. They expected 4.4, where other guests expected 4.0, so also check what they were given.",
+          "It's likely oversold, as their guests are clearly more let down than the rest, but also check what they were given; with 10 guests, a shortfall counts from 1.0.",
+          "Your guests were more disappointed than others, so the lodge will look into what they were given; with 10 guests, a shortfall counts from 1.0.",
+        ]
+      }
   })
 }
