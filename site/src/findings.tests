@@ -16,6 +16,11 @@ fn finding(verdict: Verdict, groups: List<Group> = [], oversold: List<Oversold> 
   explanation(SubjectGaps { subject: :rooms, everyone, groups, unlisted, verdict, oversold })
 }
 
+// What the card says of a seller who's named with these figures.
+pub fn naming(own: Tally, others: Tally) -> Text {
+  oversold_text(Oversold { seller: Group { id: "otter", name: "Otter", tally: own }, others })
+}
+
 test "the lodge's own promises can be the ones that oversell" {
   direct = Oversold { seller: group("direct", 5, 3), others: group("Heron", 3, 3).tally }
   expect finding(:oversold, oversold: [direct])
