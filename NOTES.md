@@ -61,7 +61,8 @@ Gaps
 - The **bar** for n guests is 3 divided by the square root of n, rounded up to a tenth, and at least 0.5.
 - Three or more guests are **clearly let down** if their gap is below zero by at least their bar. Two sets of three or more **clearly differ** if their gaps are apart by at least the smaller set's bar.
 - It's "Too few reviews" with fewer than three guests.
-- "Likely oversold" names every seller whose guests are clearly let down, and clearly worse off than everyone else together. It says whether each one's guests expected more than others, which takes 0.5.
+- "Likely oversold" names every seller whose guests are clearly let down, and clearly worse off than everyone else together. The card gives what each one's guests expected, and what others did.
+- If a named seller's guests expected at least 0.5 more than others, as shown, their sheet asks for a talk about how it's described. Otherwise the card and their page say to check what those guests were given, and the sheet says only that the lodge will look into that.
 - It's "Work at the lodge" if everyone together is clearly let down, and so are the sellers' guests without the named sellers, and without any one seller. Those two tests are separate: a seller is left out with the named ones still in. That's held back if some seller's or typed name's guests are above −0.5, and clearly better off than everyone else. It can show beside "Likely oversold".
 - It's "Lives up to it" if everyone together is above −0.5, and no seller's or typed name's guests are clearly let down.
 - Otherwise it's "Mixed" if two sellers each have 20 guests or more, and else "Too early to say why".

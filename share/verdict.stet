@@ -1,5 +1,5 @@
 // What one subject's gaps suggest: work at the lodge, or sellers who oversell.
-import ./tally { Tally }
+import ./tally { Tally, half_a_point }
 
 // The guests of one agent, or those who booked directly.
 pub data Group { key id: Text, name: Text, tally: Tally }
@@ -16,6 +16,14 @@ pub const many_guests = 20
 
 pub fn is_oversold(own: Tally, others: Tally) -> Bool {
   own.is_clearly_let_down() and own.is_clearly_worse_than(others)
+}
+
+// A named seller's guests can also be let down because they get less, as when they're given worse
+// rooms. So only this points to how the trip was described. It goes by the figures that are shown.
+pub fn expected_more(own: Tally, others: Tally) -> Bool {
+  own.average_expected() is some(theirs)
+    and others.average_expected() is some(usual)
+    and theirs - usual >= half_a_point
 }
 
 // These guests show that the lodge can please, so it isn't blamed.

@@ -141,14 +141,18 @@ test "the fullest sheet prints on one A4 page, without its buttons" with scenari
     manager = signed_in("admin")
     widest = listed(manager, AgentName.of("W".repeat(60)) else never)
 
-    // Every gap is amber, so each row also says "possibly chance".
+    // Either every gap is amber, so each row also says "possibly chance", or the seller is named
+    // for every subject, which has the longest sentence.
+    is_named = each(false, true)
     for number in 1..=6 {
       seller = if number <= 3 { copy widest } else { Seller.direct }
-      stay(manager, "ann{number}", seller, rated(4, 4, 4, 4), rated(3, 3, 3, 3))
+      found = if is_named and number <= 3 { 1 } else { 3 }
+      stay(manager, "ann{number}", seller, rated(4, 4, 4, 4), rated(found, found, found, found))
     }
 
     tab = manager.open_tab("/agents/{widest.group_id()}/sheet")
-    expect tab.count(css(".chance")) == 8 and tab.is_visible("Print")
+    expect tab.count(css(".chance")) == (if is_named { 4 } else { 8 }) and tab.is_visible("Print")
+    expect tab.texts(css(".sentence")).all(it => it.contains("will look into") == is_named)
 
     // This is A4 inside its 15 mm margins, at 96 pixels to the inch.
     tab.resize(680, 1009)

@@ -1,8 +1,8 @@
 // Puts a subject's verdict into words.
 import locale
 import ../../share/sellers { direct_id }
-import ../../share/tally { Tally, enough_guests, half_a_point, score_text }
-import ../../share/verdict { Group, Oversold, Verdict }
+import ../../share/tally { Tally, enough_guests, score_text }
+import ../../share/verdict { Group, Oversold, Verdict, expected_more }
 import ../../src/gaps { SubjectGaps }
 
 table heading(verdict: Verdict) -> (Str, Literal) {
@@ -37,18 +37,18 @@ pub fn explanation(gaps: SubjectGaps) -> Text {
   }
 }
 
-// An agent's guests can also be let down because they get less, as when they're given worse rooms.
 fn oversold_text(oversold: Oversold) -> Text {
   Oversold { seller, others } = oversold
   (theirs, usual) = (seller.tally.average_expected(), others.average_expected())
   who: Text = if seller.id == direct_id { "who booked directly" } else { "of {seller.name}" }
-  detail: Text = if (theirs else 0) - (usual else 0) >= half_a_point {
-    "They expected {score_text(theirs)}, where other guests expected {score_text(usual)}."
+  figures = "They expected {score_text(theirs)}, where other guests expected {score_text(usual)}"
+  advice = if expected_more(seller.tally, others) {
+    ""
   } else {
-    "They expected little more than others did, so also check what they were given."
+    ", so also check what they were given"
   }
 
-  "Guests {who} are clearly more let down than the rest. {detail}"
+  "Guests {who} are clearly more let down than the rest. {figures}{advice}."
 }
 
 fn mixed_text(let_down: [Group]) -> Text {

@@ -15,7 +15,8 @@ test "a seller is only said to oversell when both sides reach the bar" {
   expect standing(side(8, -1), side(9, 0)) is :maybe
   expect standing(side(9, -4), side(2, 0)) is :alone
   expect standing(side(9, -1), side(8, 0)) is :shared
-  expect standing(side(9, -1), side(9, 0)) is :oversold
+  expect standing(side(9, -1), side(9, 0)) is :worse_off
+  expect standing(side(9, -1), Tally { ..side(9, 0), expected: 36, found: 36 }) is :oversold
 }
 
 test "a sentence gives the bar for the seller's own guests" {
