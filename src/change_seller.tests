@@ -251,11 +251,9 @@ test "a manager who's overtaken while choosing is told, whether or not their pag
     expect office.has_text(css("dialog .form-error"), "changed")
     expect row_of(manager, id).seller == heron
 
-    if address == "/guests" {
-      expect office.has_text(css("dialog"), "It now says Heron Travel.")
-      office.click("Save")
-      expect office.texts(css(".sold-by")) == ["Direct bookings"]
-    }
+    expect office.has_text(css("dialog"), "It now says Heron Travel.")
+    office.click("Save")
+    expect office.count(css("dialog")) == 0 and row_of(manager, id).seller == Seller.direct
   })
 }
 
@@ -269,6 +267,28 @@ test "a manager is told if the guest arrives or cancels while they're choosing"
     wait(15s)
     save_choice(office, "Heron Travel")
     expect office.is_visible(if does_come { has_arrived } else { "That trip has been removed." })
+  })
+}
+
+test "if Flo arrives while her dialog is open, it says that the choice is final, and offers only agents"
+    with scenarios, test_tabs {
+  play(() => {
+    Lodge { manager, heron, .. } = open_lodge()
+    (id, office) = (book(joined("flo"), :unlisted("Web")), manager.open_tab("/guests"))
+    start_choosing(office, "flo")
+    office.type(css("dialog select"), "Direct bookings")
+    arrive(manager, id)
+    wait(15s)
+    expect office.texts(css("dialog .muted")) == [
+      "This guest has arrived, so you can only say which listed agent they meant. This can't be undone.",
+    ]
+
+    expect office.texts(css("dialog option"))
+      == ["Choose a seller", "Heron Travel", "Otter Tours", "Tapir Trips"]
+    office.click("Save")
+    expect office.count(css(".field-error")) == 1
+    save_choice(office, "Heron Travel")
+    expect row_of(manager, id).seller == heron
   })
 }
 
