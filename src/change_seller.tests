@@ -3,7 +3,7 @@ import calls { Edit }
 import tasks
 import test_tabs { BrowserTab, css }
 import server/scenarios { TestClient, anonymous, becomes_true, checkpoint, kill, start, wait }
-import ../share/sellers { Seller }
+import ../share/sellers { AgentName, Seller }
 import ../share/stages { Stage }
 import ./account { joined, signed_in }
 import ./agents
@@ -290,6 +290,78 @@ test "if Flo arrives while her dialog is open, it says that the choice is final,
     save_choice(office, "Heron Travel")
     expect row_of(manager, id).seller == heron
   })
+}
+
+// What someone else does to Hal's trip, while a manager has its dialog open.
+type Meanwhile = give_to_heron | give_to_tapir | rename_heron | arrive | review
+type Meanwhiles = List<Meanwhile> where it.size <= 4
+
+// Hal's row is on the table at first. Any change takes it off, unless the table is `whole`.
+table Listing | address: Str {
+  whole       | "/guests"
+  searched    | "/guests?search=otter"
+  paged       | "/guests?sort=-sold_by&page_size=1"
+}
+
+fn check_dialog_follows(listing: Listing, steps: [Meanwhile]) {
+  (Lodge { manager, otter, heron, tapir }, hal) = (open_lodge(), joined("hal"))
+  (id, _) = (book(hal, otter), book(joined("ivy"), :unlisted("Ibis")))
+  office = invited("mia", :manager).0.open_tab(listing.address)
+  start_choosing(office, "hal")
+
+  var stage = Stage.upcoming, herons_name: AgentName = "Heron Travel"
+  for step in steps {
+    match (step, stage) {
+      (:give_to_heron, :upcoming) => give(manager, id, heron)
+      (:give_to_tapir, :upcoming) => give(manager, id, tapir)
+      (:rename_heron, _) => {
+        longer = AgentName.of("{herons_name} Ltd") else never
+        herons_name =
+          manager.send(Server.agents.rename(heron.group_id(), Edit.of(herons_name, longer)))
+      }
+      (:arrive, :upcoming) => {
+        arrive(manager, id)
+        stage = :arrived
+      }
+      (:review, :arrived) => {
+        hal.send(Server.trips.review(id, rated(3, 3, 3, 3)))
+        stage = :reviewed
+      }
+      else => continue
+    }
+
+    wait(5s)
+    is_coming = stage is :upcoming
+    expect office.has_text(css("dialog"), "It now says {row_of(manager, id).sold_by}.")
+    expect office.has_text(css("dialog"), "can change this until they arrive") == is_coming
+    expect office.has_text(css("dialog"), "their trip can't be moved") != is_coming
+    expect office.texts(css("dialog option")).has("Direct bookings") == is_coming
+  }
+
+  if stage is not :upcoming { return }
+  was = row_of(manager, id).seller
+  save_choice(office, "Direct bookings")
+  if was != otter {
+    expect row_of(manager, id).seller == was
+    office.click("Save")
+  }
+
+  expect row_of(manager, id).seller == Seller.direct
+}
+
+test "the dialog follows its trip, whatever the table shows and whatever happens meanwhile" (
+  listing: Listing,
+  steps: Meanwhiles,
+) with scenarios, test_tabs {
+  set_time_limit(5m)
+  play(() => check_dialog_follows(listing, steps))
+}
+
+test "the dialog follows a new seller or an arrival, on each kind of table"
+    with scenarios, test_tabs {
+  play(() => check_dialog_follows(each(Listing.all), [
+    each(Meanwhile.give_to_heron, Meanwhile.arrive),
+  ]))
 }
 
 test "after arrival, only a name that isn't listed offers a change, and only to an agent"
