@@ -51,6 +51,7 @@ Agents
 Who sold a trip
 - On the Guests screen, a manager can give an upcoming trip to direct bookings or to any listed agent, even one who's no longer offered. They can't type a name or leave it blank. It sends no mail.
 - After arrival, a row only offers that for a typed name that counts for no listed agent, and only with agents to choose from (rule 7).
+- The dialog follows its trip's seller and arrival, whatever the table's search, sort or page.
 - If the trip's seller is no longer the one that the manager began from, nothing is saved, and they're told. They can then save again. Other changes to the trip, or to an agent's name, don't stop them.
 - "Add a guest" has the same choices, and starts at "Not known", which leaves it to the guest.
 - The guest's form has the manager's choice filled in, and they can change it until they arrive. A form that was already open never puts the old seller back unasked.

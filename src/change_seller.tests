@@ -364,6 +364,27 @@ test "the dialog follows a new seller or an arrival, on each kind of table"
   ]))
 }
 
+test "a change from before the dialog opened doesn't stop a save, even if its own reply is slow"
+    with scenarios, test_tabs {
+  play(() => {
+    Lodge { manager, otter, heron, .. } = open_lodge()
+    (id, office) = (book(joined("hal"), otter), manager.open_tab("/guests"))
+    start_choosing(office, "hal")
+    office.click("Cancel")
+    give(manager, id, heron)
+    wait(15s)
+    if each(false, true) {
+      office.set_network(:late_reply(1s), only: "/_calls/desk/find_row")
+    }
+
+    start_choosing(office, "hal")
+    expect office.has_text(css("dialog"), "It now says Heron Travel.")
+    save_choice(office, "Direct bookings")
+    wait(5s)
+    expect row_of(manager, id).seller == Seller.direct
+  })
+}
+
 test "after arrival, only a name that isn't listed offers a change, and only to an agent"
     with scenarios, test_tabs {
   play(() => {

@@ -20,6 +20,7 @@ pub data Booking { key id: Text, name: Text, arrives_on: time.Date, has_expectat
 
 pub data DeskRow {
   booking: Booking,
+  stage: Stage,
   email: Text,
   seller: Seller?,
   sold_by: Text,
@@ -43,15 +44,7 @@ export query counts(manager: Staff, db: State) -> Counts {
 
 export query list(manager: Staff, now: Now, stage: Stage, query: Query) -> Register {
   db = database.state()
-  var rows = access.trips_at(db, manager, stage).map(((id, trip)) => DeskRow {
-    booking: booking(db, id, trip),
-    email: database.members().get(trip.guest_id)?.name else "",
-    seller: trip.seller,
-    sold_by: agents.sold_by(db, trip),
-    may_change_seller: stage is :upcoming or agents.seller_of(db, trip) is some(:unlisted(_)),
-    mailed_on: trip.mailed_on,
-  })
-
+  var rows = access.trips_at(db, manager, stage).map(((id, trip)) => desk_row(db, id, trip))
   words = query.search_words()
   rows.retain(row => words.all(word => {
     text_search.contains("{row.booking.name} {row.email} {row.sold_by}", word)
@@ -59,6 +52,24 @@ export query list(manager: Staff, now: Now, stage: Stage, query: Query) -> Regis
 
   sort(edit rows, query.order(stage.usual_order()))
   Register { stage, page: query.page_of(rows), today: lodge_date(now) }
+}
+
+// One trip, whichever list it's on by now.
+export query find_row(manager: Staff, id: Text) -> DeskRow {
+  db = database.state()
+  desk_row(db, id, access.any_trip(db, manager, id))
+}
+
+fn desk_row(db: State, id: Str, trip: Trip) -> DeskRow {
+  DeskRow {
+    booking: booking(db, id, trip),
+    stage: trip.stage,
+    email: database.members().get(trip.guest_id)?.name else "",
+    seller: trip.seller,
+    sold_by: agents.sold_by(db, trip),
+    may_change_seller: trip.stage is :upcoming or agents.seller_of(db, trip) is some(:unlisted(_)),
+    mailed_on: trip.mailed_on,
+  }
 }
 
 fn sort(edit rows: List<DeskRow>, order: data_table.Sort) {

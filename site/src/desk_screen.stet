@@ -88,12 +88,7 @@ view DeskScreen(
     <AddGuestDialog agents={@listed} on.close={@is_adding = false}/>
   }
   if @changing is some(opened) {
-    <ChangeSellerDialog
-      row={@register.page.rows.first_where(it => it.booking.id == opened.booking.id) else opened}
-      stage={@register.stage}
-      agents={@listed}
-      on.close={@changing = none}
-    />
+    <ChangeSellerDialog opened={opened} agents={@listed} on.close={@changing = none}/>
   }
   <tabs.Tabs
     id="stages"
