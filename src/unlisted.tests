@@ -1,4 +1,5 @@
 import calls { Edit }
+import tasks
 import test_tabs { css }
 import server/scenarios { TestClient }
 import ../share/sellers { Seller }
@@ -7,6 +8,7 @@ import ./account { joined, signed_in }
 import ./change_seller { Lodge, open_lodge }
 import ./desk
 import ./main { play }
+import ./people { invited }
 import ./plans { own_plan, plan_for, rated }
 import ./report { stay }
 
@@ -155,5 +157,20 @@ test "a renamed agent doesn't keep an upcoming trip that only has their old name
     _ = joined("di").send(Server.plans.start(plan_for(rated(3, 3, 3, 3), :unlisted("otter tours"))))
     _ = manager.send(Server.agents.rename(otter.group_id(), Edit.of("Otter Tours", "Otters")))
     expect sold_by(manager, :upcoming) == ["otter tours (not listed)"]
+  })
+}
+
+test "when a rename races an assignment to another agent, the reviewed trip stays where it was"
+    with scenarios {
+  play(() => {
+    (Lodge { manager, otter, heron, .. }, (mia, _)) =
+      (lodge_with_anns_review(), invited("mia", :manager))
+    racing = [
+      manager.new_call(Server.agents.rename(otter.group_id(), Edit.of("Otter Tours", "Otters"))),
+      mia.new_call(Server.unlisted.assign("otter tours", heron.group_id())),
+    ]
+
+    expect simulate(only: [], () => tasks.map(racing, call => call.send().status())) == [200, 400]
+    expect sold_by(manager, :reviewed) == ["Otters"]
   })
 }

@@ -106,6 +106,7 @@ assert.deepEqual((await report("seller_report/sheet", { id: big })).subjects[2],
 // The desk finds one typed name among them all, and says which agent it meant.
 const query = { search: "Typed 19981", filter: "", sort: "", page: 1, page_size: 25 }
 const [{ booking, seller }] = (await timed("desk/list", { stage: "reviewed", query })).page.rows
+assert.deepEqual((await timed("desk/find_row", { id: booking.id })).seller, seller)
 await timed("desk/change_seller", { seen: { id: booking.id, seller }, seller_id: agents[0] })
 assert.equal((await report("report/overview")).unassigned_count, 999)
 
