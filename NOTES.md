@@ -1,8 +1,7 @@
 # Notes
 
 ## Open questions
-- **Should the desk be able to change who sold a trip after the guest has arrived?** The ticket "Let the desk say who sold a trip" sets no cut-off, but rule 7 forbids it, and the ticket doesn't lift that rule. So we kept it: after arrival, the desk can only say which listed agent a typed name meant. A wrong agent, or a missing one, that's noticed later stays in the reports. Lifting the rule would mend that, but would let a manager move a bad review from one agent to another after reading it.
-- **May the Agents screen give a typed name to one agent when it already counts for another?** It can, even after arrival, so "otter tours" can be assigned to Heron. We take the desk's doing that to be a move under rule 7, and refuse it there.
+- **What should a guest with earlier trips get, on canceling at their trip's link?** The ticket "Five faults" says a form for a new trip, "as today", but such a guest used to get their latest earlier trip. We give them the form, since a link never shows another trip (rule 14).
 
 ## Rules that must always hold
 A **guest** says what they expect of their own trip, and later what they found. A **manager** keeps the list of agents, marks guests as arrived, and reads the reviews and the gaps. An **admin** is a manager who also gives out roles. A visitor can only join or sign in. A **seller** is a listed agent, or direct bookings.
@@ -39,6 +38,7 @@ Trips
 - Reviews carry the guest's name, and both forms say so. They show that name above the questions, even on a phone.
 - A link to a trip that isn't this account's shows no form or answers, to a guest or a manager. It names who's signed in, and offers their own trips, or to sign in as someone else, which then opens that link. The words are the same whether the trip is another's, removed or unknown.
 - A guest who cancels a trip at its link gets a form for a new trip, even if they have earlier ones.
+- An unsent review waits on its own trip's form. At a link, unsent reviews aren't listed if any is another trip's.
 
 Agents
 - Agents don't sign in. They're names on a list that the managers keep.
@@ -50,7 +50,7 @@ Agents
 
 Who sold a trip
 - On the Guests screen, a manager can give an upcoming trip to direct bookings or to any listed agent, even one who's no longer offered. They can't type a name or leave it blank. It sends no mail.
-- After arrival, a row only offers that for a typed name that counts for no listed agent, and only with agents to choose from (rule 7).
+- After arrival, a row only offers that for a typed name that counts for no listed agent, and only with agents to choose from (rule 7). Otherwise a manager could move a bad review after reading it.
 - The dialog follows its trip's seller and arrival, whatever the table's search, sort or page.
 - If the trip's seller is no longer the one that the manager began from, nothing is saved, and they're told. They can then save again. Other changes to the trip, or to an agent's name, don't stop them.
 - "Add a guest" has the same choices, and starts at "Not known", which leaves it to the guest.

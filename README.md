@@ -10,6 +10,17 @@ Guest reviews for a jungle lodge, taken once before the boat trip and once after
 
 NOTES.md has the rules, and the questions that are still open.
 
+## Limits
+
+- The desk can't move a trip to another seller after arrival, since a manager could then move a bad review after reading it.
+- Adding a guest's address again keeps its first name, unless its invitation is withdrawn first.
+- An address can't be corrected after arrival, and refused mail isn't shown.
+- One repeat guest's trips can tip a verdict.
+- "Assign" also takes trips that gain the name while it asks.
+- Agents' names that only look alike are different agents.
+- A guest who becomes a manager can finish their trip.
+- Being added by the desk empties a guest's unsaved first form.
+
 ## Starting it
 
     ADMIN_EMAIL=you@example.com ADMIN_PASSWORD=a-long-password stet run --watch
@@ -31,7 +42,7 @@ A **seller** is a listed agent, or direct bookings. A **typed name** is what a g
 **Saved data,** for every change that the server can make. These are also checked at each change.
 - Only a manager marks a guest as arrived, and that's never undone.
 - After arrival, expectations never change, and the trip can't be removed or given another date.
-- Once an arrived guest's trip counts for a seller, it counts for that seller for good, whatever names are assigned or agents renamed. That includes a typed name that's on the list. An arrived trip with any other typed name can still come to count for an agent.
+- Once an arrived guest's trip counts for a seller, it counts for that seller for good, whatever names are assigned or agents renamed. That includes a typed name that's on the list. An arrived trip with any other typed name can still come to count for an agent. It's only tested that a rename is accepted, and that an upcoming trip's listed name can't be assigned to another agent.
 - Only a trip's guest writes its expectations and its review. The review comes after arrival, and is never changed or removed.
 - Only a manager changes someone else's trip, including who sold it.
 - Removing a trip deletes its expectations.
@@ -48,7 +59,7 @@ A **seller** is a listed agent, or direct bookings. A **typed name** is what a g
 - It gives that one trip the chosen seller. Nothing else about the trip changes, and nor does any other trip, name, agent or answer.
 - It saves nothing unless the trip still has the seller that the request says the manager saw. Before arrival, it then accepts direct bookings and any listed agent, and nothing else.
 - After arrival, this action never moves a trip that already counts for a seller.
-- These are only tested: that it sends no mail, that it accepts an agent for an arrived guest's typed name, that the page sends the seller that was shown, "Sold by" on a new guest, and that a guest's open form doesn't put the old seller back.
+- These are only tested: that it sends no mail, that it accepts an agent for an arrived guest's typed name, that the dialog follows its trip and sends the seller that was shown, "Sold by" on a new guest, and that a guest's open form doesn't put the old seller back.
 
 **Gaps,** as the server sends them
 - A report is made from each reviewed trip of its period, just once, under its own agent, whether the guest chose that agent or typed their name. A listed agent's figures carry that agent's name. The day that a period begins, today's date at the lodge, and the other names that are shown are only tested.
@@ -66,9 +77,9 @@ A **seller** is a listed agent, or direct bookings. A **typed name** is what a g
 
 ## What's only tested
 
-Everything else, including all of the page: how each screen picks, words and draws its figures. So are the other mail, and that guests are refused the managers' calls. The tests also cover stale screens, lost replies, crashes, and races between two managers, between two reviews, between a save and the arrival, and between managers and a guest who all choose a seller. One plays a scene twice with different sealed expectations, and fails if any reply lets the guest, a manager or a stranger tell which.
+Everything else, including all of the page: how each screen picks, words and draws its figures, and that a link to one trip never shows or saves answers for another. So are the other mail, and that guests are refused the managers' calls. The tests also cover stale screens, lost replies, crashes, and races between two managers, between two reviews, between a save and the arrival, and between managers and a guest who all choose a seller. One plays a scene twice with different sealed expectations, and fails if any reply lets the guest, a manager or a stranger tell which.
 
-test/large_lodge.mjs asks the built server for the gaps, a subject, and a seller's page and sheet, with 20,000 reviews whose notes are all 500 unaccented letters long. Each takes a tenth to a quarter of a second. It also searches the desk's list of them, and changes one's seller. A report holds its period's reviews in memory, and is refused if it needs more than the 256 MB that a request may use.
+test/large_lodge.mjs asks the built server for the gaps, a subject, and a seller's page and sheet, with 20,000 reviews whose notes are all 500 unaccented letters long. Each takes a tenth to a quarter of a second. It also searches the desk's list of them, changes one's seller, and renames an agent whose name 18,000 of them have typed. A report holds its period's reviews in memory, and is refused if it needs more than the 256 MB that a request may use.
 
 ## Where the seal stops
 

@@ -151,10 +151,12 @@ test "a renamed agent keeps the guests who typed their name and have arrived"
   })
 }
 
-test "a renamed agent doesn't keep an upcoming trip that only has their old name" with scenarios {
+test "an upcoming trip's typed name is only its agent's until they're renamed" with scenarios {
   play(() => {
-    Lodge { manager, otter, .. } = open_lodge()
+    Lodge { manager, otter, heron, .. } = open_lodge()
     _ = joined("di").send(Server.plans.start(plan_for(rated(3, 3, 3, 3), :unlisted("otter tours"))))
+    expect manager.send(Server.unlisted.assign("OTTER TOURS", heron.group_id())) fails e
+      and e.message.contains("on the list as Otter Tours")
     _ = manager.send(Server.agents.rename(otter.group_id(), Edit.of("Otter Tours", "Otters")))
     expect sold_by(manager, :upcoming) == ["otter tours (not listed)"]
   })
