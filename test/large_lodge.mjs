@@ -6,6 +6,7 @@ import assert from "node:assert/strict"
 import { spawn } from "node:child_process"
 import { randomUUID } from "node:crypto"
 import { once } from "node:events"
+import { createInterface } from "node:readline"
 import { setTimeout as sleep } from "node:timers/promises"
 
 const guestCount = 40, tripsEach = 500, agentCount = 40
@@ -16,16 +17,23 @@ const server = spawn(PROGRAM, {
   env: { PORT, SMTP: "log", SITE_URL: site, ADMIN_EMAIL: "admin@example.com", ADMIN_PASSWORD: password },
 })
 process.on("exit", () => server.kill())
-let log = ""
-for (const output of [server.stdout, server.stderr]) output.on("data", text => { log += text })
 
-async function logged(pattern) {
+// Other lines can be logged between those of one mail, so the mails' lines are also kept apart.
+const logs = { all: "", mail: "" }
+for (const input of [server.stdout, server.stderr]) {
+  createInterface({ input }).on("line", line => {
+    logs.all += `${line}\n`
+    if (line.startsWith("mail:")) logs.mail += `${line}\n`
+  })
+}
+
+async function logged(kind, pattern) {
   for (let tries = 0; tries < 600; tries++) {
-    const match = log.match(pattern)
+    const match = logs[kind].match(pattern)
     if (match) return match
     await sleep(100)
   }
-  assert.fail(`the server never logged ${pattern}:\n${log.slice(-2000)}`)
+  assert.fail(`the server never logged ${pattern}:\n${logs.all.slice(-2000)}`)
 }
 
 // Returns a function that calls an export, and keeps its own session.
@@ -39,7 +47,7 @@ function newClient() {
     })
     cookie = reply.headers.get("set-cookie")?.split(";")[0] ?? cookie
     const body = await reply.text()
-    if (!reply.ok) assert.fail(`${name} got ${reply.status} ${body}\n${log.slice(-1000)}`)
+    if (!reply.ok) assert.fail(`${name} got ${reply.status} ${body}\n${logs.all.slice(-1000)}`)
     return JSON.parse(body)
   }
 }
@@ -47,7 +55,7 @@ function newClient() {
 async function joined(name) {
   const guest = newClient(), form = { name, email: `${name}@example.com`, password }
   await guest("account/join", { ...form, code: null })
-  const [, code] = await logged(new RegExp(`to "${form.email}".*\n.*mail: +(\\S+)\n`))
+  const [, code] = await logged("mail", new RegExp(`to "${form.email}".*\nmail: +(\\S+)\n`))
   await guest("account/join", { ...form, code })
   return { name, guest }
 }
@@ -80,7 +88,7 @@ async function timed(name, args) {
 
 const report = (name, args) => timed(name, { period: "ever", ...args })
 
-await logged(/^ready/m)
+await logged("all", /^ready/m)
 const manager = newClient(), agents = [], guests = []
 await manager("account/sign_in", { email: "admin@example.com", password })
 for (let i = 0; i < agentCount; i++) agents.push(await manager("agents/add", { name: `Agent ${i}` }))
